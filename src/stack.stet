@@ -1,0 +1,105 @@
+// The shape of a stack: its pieces, where they are on the grid, and what each one rests on.
+
+// These ranges are far wider than any sheet. They keep the arithmetic on one piece from
+// overflowing.
+pub type Position = Int where -1000 <= it <= 1000
+pub type HalfWidth = Int where 1 <= it <= 1000
+pub type Kilograms = Int where 1 <= it <= 1000
+
+pub table Kind | rows: Int {
+  box          | 3
+  plank        | 1
+}
+
+// A piece reaches equally far to each side of its center, so that its edges and the point where its
+// weight acts are all on grid lines.
+pub data Piece {
+  kind: Kind,
+  center: Position,
+  half_width: HalfWidth,
+  bottom: Position,  // The ground is row 0.
+  weight: Kilograms,
+  support: Size?,  // The index of the piece that it rests on, or none for the ground.
+}
+
+pub fn Piece.left(self) -> Int { @center - @half_width }
+pub fn Piece.right(self) -> Int { @center + @half_width }
+pub fn Piece.top(self) -> Int { @bottom + @kind.rows }
+
+// Meeting at a side or a corner counts, since a student could take that for a second support.
+fn Piece.touches(self, other: Piece) -> Bool {
+  @left() <= other.right()
+    and other.left() <= @right()
+    and @bottom <= other.top()
+    and other.bottom <= @top()
+}
+
+fn Piece.lies_on(self, lower: Piece) -> Bool {
+  @bottom == lower.top() and @left() < lower.right() and lower.left() < @right()
+}
+
+// The first piece is on the ground. Each other piece lies on its support, which comes earlier in
+// the list, and touches no other earlier piece.
+pub spec fn is_well_built(pieces: [Piece]) -> Bool {
+  pieces.size > 0 and every at in 0..pieces.size { has_one_support(pieces, at) }
+}
+
+spec fn has_one_support(pieces: [Piece], at: Int) -> Bool {
+  piece = pieces.get(at) else return false
+  support = piece.support else return at == 0 and piece.bottom == 0
+  support < at
+    and piece.lies_on(pieces[support])
+    and every other in 0..at { other == support or not piece.touches(pieces[other]) }
+}
+
+pub type Stack { pub readonly pieces: List<Piece> }
+  claim is_well_built(@pieces)
+
+// Returns none unless every piece rests on just one support.
+pub fn Stack.of(take pieces: List<Piece>) -> Stack? {
+  claim (result is not none) == is_well_built(old pieces)
+  claim if result is some(stack) { stack.pieces == old pieces }
+
+  if pieces.is_empty() { return none }
+  for at in 0..pieces.size {
+    if not is_well_placed(pieces, at) { return none }
+  }
+
+  Stack { pieces }
+}
+
+fn is_well_placed(pieces: [Piece], at: Size) -> Bool {
+  require at < pieces.size
+  claim result == has_one_support(pieces, at)
+
+  piece = pieces[at]
+  support = piece.support else return at == 0 and piece.bottom == 0
+  if support >= at or not piece.lies_on(pieces[support]) { return false }
+  for other in 0..at {
+    if other != support and piece.touches(pieces[other]) { return false }
+  }
+
+  true
+}
+
+pub spec fn is_uncovered_box(pieces: [Piece], at: Int) -> Bool {
+  0 <= at < pieces.size
+    and pieces[at].kind == :box
+    and every piece in pieces { not (piece.support is some(support) and support == at) }
+}
+
+// Returns the boxes that nothing rests on, from left to right. These are a puzzle's choices.
+pub fn Stack.uncovered_boxes(self) -> List<Size> {
+  claim every at in result { is_uncovered_box(@pieces, at) }
+  claim every at in 0..@pieces.size {
+    if is_uncovered_box(@pieces, at) { result.has(at) }
+  }
+
+  var boxes = List<Size>()
+  for at, piece in @pieces {
+    if piece.kind == :box and not @pieces.any(upper => upper.support == at) { boxes.push(at) }
+  }
+
+  boxes.sort_by(at => @pieces[at].center)
+  boxes
+}
