@@ -23,3 +23,17 @@ pub fn seesaw(left: Int, middle: Int, right: Int) -> Stack {
     box(10, 4, right, on: 1),
   ])
 }
+
+// Pieces 4 and 5 share a short plank, piece 3, which is near the right end of a long one, piece 1.
+// Piece 6 is the counterweight at its left end.
+pub fn two_planks(counterweight: Int, left: Int, right: Int) -> Stack {
+  built([
+    box(8, 0, 4, on: none),
+    plank(1, 13, 3, 2, on: 0),
+    box(12, 4, 1, on: 1),
+    plank(9, 15, 7, 9, on: 2),
+    box(10, 8, left, on: 3),
+    box(14, 8, right, on: 3),
+    box(2, 4, counterweight, on: 1),
+  ])
+}

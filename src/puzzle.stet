@@ -1,0 +1,106 @@
+// The rules of the puzzle. A Puzzle can only be made here, from a stack that meets all of them.
+import ./balance { Load, Side, is_held, is_on_edge, load_on, tips_left, tips_right }
+import ./stack { Stack, is_uncovered_box }
+
+pub type Puzzle { pub readonly stack: Stack, pub readonly answer: Size }
+  claim is_standing(@stack, none)
+  claim is_only_safe_box(@stack, @answer)
+  claim is_never_on_edge(@stack)
+
+// Returns none if the stack has to be rejected.
+pub fn Puzzle.of(stack: Stack) -> Puzzle? {
+  claim if result is some(puzzle) { puzzle.stack == stack }
+  claim if is_standing(stack, none) and is_never_on_edge(stack) {
+    every at in 0..stack.pieces.size {
+      if is_only_safe_box(stack, at) { result is not none }
+    }
+  }
+
+  if outcome(stack, none) != :stands { return none }
+
+  choices = stack.uncovered_boxes()
+  var answer: Size? = none
+  for box in 0..stack.pieces.size {
+    invariant if answer is some(safe) {
+      safe < box and is_uncovered_box(stack.pieces, safe) and is_standing(stack, safe)
+    }
+
+    invariant every earlier in 0..box {
+      if is_uncovered_box(stack.pieces, earlier) {
+        not has_load_on_edge(stack, earlier) and is_standing(stack, earlier) == (answer == earlier)
+      }
+    }
+
+    if not choices.has(box) { continue }
+    match outcome(stack, box) {
+      :toss_up => return none
+      :topples(_) => {}
+      :stands if answer is none => answer = box
+      :stands => return none
+    }
+  }
+
+  Puzzle { stack, answer: try answer }
+}
+
+// The load that tips, and the side that it goes down on.
+pub data Tip { load: Load, side: Side }
+
+pub type Outcome = stands | toss_up | topples(Tip)
+
+// Checks the balance at every level. If several loads tip, it names the last in the stack's list,
+// which none of the others rests on. A balance point on an edge outranks any tipping.
+pub fn outcome(stack: Stack, taken: Size?) -> Outcome {
+  claim (result == :stands) == is_standing(stack, taken)
+  claim (result == :toss_up) == has_load_on_edge(stack, taken)
+  claim if result is :topples(tip) { is_true_tip(stack, taken, tip) }
+
+  var highest: Tip? = none
+  for at in 0..stack.pieces.size {
+    if taken == at { continue }
+    load = load_on(stack, at, taken)
+    match load.verdict() {
+      :holds => {}
+      :on_edge => return :toss_up
+      :tips(side) => highest = Tip { load, side }
+    }
+  }
+
+  if highest is some(tip) { :topples(tip) } else { :stands }
+}
+
+spec fn is_standing(stack: Stack, taken: Size?) -> Bool {
+  every at in 0..stack.pieces.size { taken == at or is_held(stack.pieces, at, taken) }
+}
+
+spec fn has_load_on_edge(stack: Stack, taken: Size?) -> Bool {
+  any at in 0..stack.pieces.size { taken != at and is_on_edge(stack.pieces, at, taken) }
+}
+
+spec fn is_never_on_edge(stack: Stack) -> Bool {
+  not has_load_on_edge(stack, none) and every box in 0..stack.pieces.size {
+    if is_uncovered_box(stack.pieces, box) { not has_load_on_edge(stack, box) }
+  }
+}
+
+spec fn is_only_safe_box(stack: Stack, answer: Int) -> Bool {
+  is_uncovered_box(stack.pieces, answer) and every box in 0..stack.pieces.size {
+    if is_uncovered_box(stack.pieces, box) { is_standing(stack, box) == (box == answer) }
+  }
+}
+
+// The load does go over on that side, and everything after it in the list is held.
+spec fn is_true_tip(stack: Stack, taken: Size?, tip: Tip) -> Bool {
+  at = tip.load.piece
+  goes_over = match tip.side {
+    :left => tips_left(stack.pieces, at, taken)
+    :right => tips_right(stack.pieces, at, taken)
+  }
+
+  at < stack.pieces.size
+    and taken != at
+    and goes_over
+    and every upper in at + 1..stack.pieces.size {
+      taken == upper or is_held(stack.pieces, upper, taken)
+    }
+}
