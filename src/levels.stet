@@ -1,0 +1,83 @@
+// The levels of difficulty, and the search for a puzzle that suits one.
+import random
+import ./balance { load_on }
+import ./builder
+import ./puzzle { Puzzle, outcome }
+import ./stack { Stack }
+
+pub table Level | choices: Int | planks: Int | has_traps: Bool {
+  easy          | 3            | 1           | false
+  medium        | 4            | 2           | true
+  hard          | 5            | 3           | true
+}
+
+// A larger stack would print too small to read, or its key wouldn't fit on a page.
+const last_column = 25
+const top_row = 18
+const most_pieces = 14
+
+// A balance point stays a tenth of a step from an edge, so that the key can show which side it's
+// on.
+const clearance_divisor = 10
+
+// The same level and number always give the same puzzle.
+pub fn make_puzzle(level: Level, number: Int) -> Puzzle {
+  var rng = random.stream(number, Int(level))
+
+  // Left to chance, the answer would usually be in the middle, so its place is drawn first.
+  answer_place = rng.below(level.choices)
+  loop {
+    stack = builder.random_stack(edit rng, level.choices)
+    if not has_shape_for(level, stack) { continue }
+    puzzle = Puzzle.of(stack) else continue
+    if stack.uncovered_boxes()[answer_place] != puzzle.answer { continue }
+    if level.has_traps and not (has_light_trap(puzzle) and has_deep_trap(puzzle)) { continue }
+    if is_clear_of_edges(stack) { return puzzle }
+  }
+}
+
+fn has_shape_for(level: Level, stack: Stack) -> Bool {
+  stack.pieces.count(piece => piece.kind == :plank) == level.planks
+    and stack.pieces.size <= most_pieces
+    and stack.pieces.all(piece => piece.right() <= last_column and piece.top() <= top_row)
+}
+
+// Some wrong box is no heavier than the answer, so picking the lightest doesn't settle it.
+fn has_light_trap(puzzle: Puzzle) -> Bool {
+  pieces = puzzle.stack.pieces
+  puzzle.stack.uncovered_boxes()
+    .any(box => box != puzzle.answer and pieces[box].weight <= pieces[puzzle.answer].weight)
+}
+
+// Some wrong box leaves the plank beneath it level, so a student has to check further down.
+fn has_deep_trap(puzzle: Puzzle) -> Bool {
+  puzzle.stack.uncovered_boxes().any(box => {
+    :topples(tip) = outcome(puzzle.stack, box) else return false
+    tip.load.piece < plank_beneath(puzzle.stack, box)
+  })
+}
+
+fn plank_beneath(stack: Stack, box: Size) -> Size {
+  var at = box
+  while stack.pieces[at].kind != :plank {
+    at = stack.pieces[at].support else panic("the builder puts every choice above a plank")
+  }
+
+  at
+}
+
+fn is_clear_of_edges(stack: Stack) -> Bool {
+  is_clear_without(stack, none) and stack.uncovered_boxes().all(box => is_clear_without(stack, box))
+}
+
+fn is_clear_without(stack: Stack, taken: Size?) -> Bool {
+  for at in 0..stack.pieces.size {
+    if taken == at { continue }
+    load = load_on(stack, at, taken)
+    for edge in [load.left, load.right] {
+      if (load.moment - edge * load.weight).abs() * clearance_divisor < load.weight { return false }
+    }
+  }
+
+  true
+}
