@@ -1,0 +1,88 @@
+// The student's page. It's drawn from the stack alone, so it can't give the answer away.
+import markup
+import ./picture { Frame, choice_letter, faint_ink, ink, x_of, y_of }
+import ./stack { Piece, Stack }
+
+const bear: Html = embed "bear.svg"
+
+// `name` says which puzzle this is, as in "7 (hard)".
+pub fn draw(stack: Stack, name: Str) -> Text {
+  picture.page("Which Box Can Go? Puzzle {name}", [
+    heading(name),
+    stack_picture(stack),
+    answer_area(stack.uncovered_boxes().size),
+  ])
+}
+
+fn heading(name: Str) -> Html {
+  """
+    <text x="20" y="50" font-size="32" font-weight="bold">Which Box Can Go?</text>
+    <text x="20" y="74" font-size="14" fill="{faint_ink}">Puzzle {name}</text>
+    <text x="300" y="74" font-size="14" fill="{faint_ink}">Name</text>
+    <line x1="342" y1="76" x2="560" y2="76" stroke="{faint_ink}"/>
+    <g font-size="17">
+    <text x="20" y="114">A hungry bear wants to lift one of the lettered hive boxes off this stack.</text>
+    <text x="20" y="138" font-weight="bold">Which one can it take without toppling the rest?</text>
+    </g>
+    <g font-size="13.5" fill="{faint_ink}">
+    <text x="20" y="166">Nothing is fixed down. Each box and plank shows its weight, and the position of its center.</text>
+    <text x="20" y="185">A piece stays put if the balance point of that piece and all that it carries lies between the</text>
+    <text x="20" y="204">edges of the stretch where it touches its support. Check every level, down to the ground.</text>
+    </g>
+    <g transform="translate(600 30)">{bear}</g>
+
+    """
+}
+
+fn stack_picture(stack: Stack) -> Html {
+  var parts = List<Html>()
+  for piece in stack.pieces {
+    parts.push(picture.body(piece, picture.paint_of(piece)))
+    parts.push(label(piece))
+  }
+
+  for place, box in stack.uncovered_boxes() {
+    parts.push(picture.letter_tag(stack.pieces[box], choice_letter(place)))
+  }
+
+  picture.scene(stack, Frame { x: 20, y: 230, width: 720, height: 440 }, parts)
+}
+
+fn label(piece: Piece) -> Html {
+  x = x_of(piece.center)
+  y = y_of(piece.bottom)
+  match piece.kind {
+    :box => """
+      <text class="weight" x="{x}" y="{y - 23}" font-size="17" font-weight="bold">{piece.weight} kg</text>
+      <text class="position" x="{x}" y="{y - 8}" font-size="13">at {piece.center}</text>
+
+      """
+    :plank => """
+      <text class="weight" x="{x - 3}" y="{y - 4}" font-size="14" font-weight="bold" text-anchor="end">{piece.weight} kg</text>
+      <text class="position" x="{x + 3}" y="{y - 4}" font-size="13" text-anchor="start">at {piece.center}</text>
+
+      """
+  }
+}
+
+fn answer_area(choices: Int) -> Html {
+  var parts = List<Html>()
+  for place in 0..choices {
+    x = 230 + 54 * place
+    parts.push("""
+      <circle cx="{x}" cy="706" r="17" fill="none" stroke="{ink}" stroke-width="1.5"/>
+      <text x="{x}" y="712" font-size="18" text-anchor="middle">{choice_letter(place)}</text>
+
+      """)
+  }
+
+  for y in 800..picture.page_height by 28 {
+    parts.push("<line x1='20' y1='{y}' x2='740' y2='{y}' stroke='#d8e2ea'/>\n")
+  }
+
+  """
+    <text x="20" y="712" font-size="17" font-weight="bold">The bear can take box</text>
+    <text x="20" y="764" font-size="13.5" fill="{faint_ink}">Show your work. Balance point = (sum of weight × position) ÷ (sum of weights)</text>
+    {parts}
+    """
+}
