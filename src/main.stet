@@ -1,6 +1,7 @@
 // The command line of which-box-can-go.
 import cli
 import io
+import ./key
 import ./levels { Level, make_puzzle }
 import ./sheet
 
@@ -12,6 +13,7 @@ type Number = Int where it >= 1
 // a puzzle of its own.
 type Command =
   | sheet(level: Level, number: Number)  // print a puzzle's sheet
+  | key(level: Level, number: Number)    // print its key
 
 Command is cli.Cli
 
@@ -21,6 +23,8 @@ fn run(command: Command) {
   match command {
     :sheet(level, number) =>
       io.write_stdout(sheet.draw(make_puzzle(level, number).stack, name_of(level, number)))
+    :key(level, number) =>
+      io.write_stdout(key.draw(make_puzzle(level, number), name_of(level, number)))
   }
 }
 

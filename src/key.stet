@@ -1,0 +1,175 @@
+// The teacher's page: the starting stack, and what comes of each choice, with the balance points.
+import markup
+import ./balance { Load, Side, carries, load_on }
+import ./picture { Frame, choice_letter, column_width, faint_ink, x_of, y_of }
+import ./puzzle { Puzzle, Tip, outcome }
+import ./stack { Piece, Stack }
+
+const safe_color = "#14713d"
+const tip_color = "#c21f1f"
+const tipping_paint = "#f9c9c2"
+const resting_paint = "#f6efe0"
+
+const panel_width = 354
+const panels_top = 84
+const panels_height = 730
+
+// `name` says which puzzle this is, as in "7 (hard)".
+pub fn draw(puzzle: Puzzle, name: Str) -> Text {
+  stack = puzzle.stack
+  var cases: List<Size?> = [none]
+  for box in stack.uncovered_boxes() { cases.push(box) }
+
+  var parts: List<Html> = [heading(name, piece_name(stack, puzzle.answer))]
+  height = panels_height / cases.size.ceil_div(2)
+  for index, taken in cases {
+    x = 20 + (index % 2) * (panel_width + 12)
+    y = panels_top + (index / 2) * height
+    parts.push(panel(stack, taken, Frame { x, y, width: panel_width, height: height - 8 }))
+  }
+
+  picture.page("Which Box Can Go? Key to puzzle {name}", parts)
+}
+
+fn heading(name: Str, answer: Str) -> Html {
+  """
+    <text x="20" y="44" font-size="26" font-weight="bold">The bear can take box <tspan class="answer" fill="{safe_color}">{answer}</tspan></text>
+    <text x="20" y="68" font-size="14" fill="{faint_ink}">Which Box Can Go? Key to puzzle {name}</text>
+    <g font-size="12">
+    <path d="M540 22l-5 10h10z" fill="{safe_color}"/><text x="554" y="32">a balance point that's supported</text>
+    <path d="M540 40l-5 10h10z" fill="{tipping_paint}" stroke="{tip_color}" stroke-width="1.5"/><text x="554" y="50">one that's past an edge</text>
+    <circle cx="540" cy="64" r="4" fill="{tip_color}"/><text x="554" y="68">the edge that the load tips over</text>
+    </g>
+
+    """
+}
+
+// A choice has its letter from the sheet. The other pieces are p, q, r and so on, from the ground.
+fn piece_name(stack: Stack, at: Size) -> Text {
+  choices = stack.uncovered_boxes()
+  if choices.find(at) is some(place) { return choice_letter(place) }
+
+  "{Char(u8(Int('p') + at - choices.count(choice => choice < at)))}"
+}
+
+fn full_name(stack: Stack, at: Size) -> Text {
+  "{stack.pieces[at].kind.name} {piece_name(stack, at)}"
+}
+
+fn panel(stack: Stack, taken: Size?, frame: Frame) -> Html {
+  tip: Tip? = match outcome(stack, taken) {
+    :stands => none
+    :topples(highest) => highest
+    :toss_up => panic("a puzzle has no balance point on an edge")
+  }
+
+  color = if tip is none { safe_color } else { tip_color }
+  border_width = if tip is none and taken is not none { 3 } else { 1 }
+  inside = Frame {
+    x: frame.x + 4,
+    y: frame.y + 44,
+    width: frame.width - 8,
+    height: frame.height - 46,
+  }
+
+  """
+    <g class="panel">
+    <rect x="{frame.x}" y="{frame.y}" width="{frame.width}" height="{frame.height}" rx="8" fill="none" stroke="{color}" stroke-width="{border_width}"/>
+    <text class="verdict" x="{frame.x + 10}" y="{frame.y + 20}" font-size="14" font-weight="bold" fill="{color}">{verdict_line(stack, taken, tip)}</text>
+    <text class="reason" x="{frame.x + 10}" y="{frame.y + 37}" font-size="12">{reason_line(tip)}</text>
+    {picture.scene(stack, inside, marked_stack(stack, taken, tip))}</g>
+
+    """
+}
+
+fn verdict_line(stack: Stack, taken: Size?, tip: Tip?) -> Text {
+  box = taken else return "At the start, the stack stands"
+  Tip { load, side } = tip else return "Take {piece_name(stack, box)}: the rest stands"
+  "Take {piece_name(stack, box)}: {full_name(stack, load.piece)} tips {side.name}"
+}
+
+fn reason_line(tip: Tip?) -> Text {
+  Tip { load, side } = tip else return "Every balance point is over its support."
+  "Its load balances at {balance_point(load)}, {side.name} of the edge at {edge(load, side)}."
+}
+
+fn edge(load: Load, side: Side) -> Int {
+  match side {
+    :left => load.left
+    :right => load.right
+  }
+}
+
+// Rounds to two places. That's only for show, since nothing is decided from it.
+fn balance_point(load: Load) -> Text {
+  hundredths = (200 * load.moment + load.weight) / (2 * load.weight)
+  "{hundredths / 100}.{(hundredths % 100).zero_pad(2)}"
+}
+
+// The load that tips is drawn as it starts to turn about its edge, with the marks that are inside
+// it.
+fn marked_stack(stack: Stack, taken: Size?, tip: Tip?) -> List<Html> {
+  choices = stack.uncovered_boxes()
+  var resting = List<Html>(), tipping = List<Html>()
+  for at, piece in stack.pieces {
+    is_tipping = tip is some(found) and carries(stack, found.load.piece, at)
+    edit layer = if is_tipping { tipping } else { resting }
+    name = piece_name(stack, at)
+    paint = if is_tipping { tipping_paint } else { resting_paint }
+    layer.push(if taken == at { gap_left_by(piece, name) } else { named_piece(piece, name, paint) })
+
+    // A choice carries nothing, so it balances at its own center. The tipping load is marked below.
+    if not choices.has(at) and tip?.load.piece != at {
+      layer.push(pointer(piece, load_on(stack, at, taken)))
+    }
+  }
+
+  Tip { load, side } = tip else return resting
+  piece = stack.pieces[load.piece]
+  x = x_of(edge(load, side))
+  y = y_of(piece.bottom)
+  degrees = if side == :left { -4 } else { 4 }
+  resting.push("""
+    <g class="tipping" transform="rotate({degrees} {x} {y})">{tipping}</g>
+    {pointer(piece, load)}<circle class="pivot" cx="{x}" cy="{y}" r="6" fill="{tip_color}"/>
+
+    """)
+  resting
+}
+
+fn named_piece(piece: Piece, name: Str, paint: Str) -> Html {
+  x = x_of(piece.center)
+  y = y_of(piece.bottom)
+  label: Html = match piece.kind {
+    :box => "<text x='{x}' y='{y - 19}' font-size='24' font-weight='bold'>{name}</text>\n"
+    :plank => "<text x='{x}' y='{y - 5}' font-size='19' font-weight='bold'>{name}</text>\n"
+  }
+
+  "{picture.body(piece, paint)}{label}"
+}
+
+fn gap_left_by(box: Piece, name: Str) -> Html {
+  Frame { x, y, width, height } = picture.outline(box)
+  """
+    <rect x="{x}" y="{y}" width="{width}" height="{height}" fill="none" stroke="{faint_ink}" stroke-width="1.5" stroke-dasharray="5 5"/>
+    <text x="{x + width / 2}" y="{y + 35}" font-size="24" fill="{faint_ink}" opacity="0.6">{name}</text>
+
+    """
+}
+
+// A triangle whose tip is at the balance point, where the piece meets its support. A plank's points
+// up and a box's points down, which keeps both clear of the planks' names.
+fn pointer(piece: Piece, load: Load) -> Html {
+  x = (F64(load.moment * column_width) / F64(load.weight)).to_fixed(1)
+  length = if piece.kind == :plank { 15 } else { -15 }
+  (fill, stroke) = if load.verdict() == :holds {
+    (safe_color, "white")
+  } else {
+    (tipping_paint, tip_color)
+  }
+
+  """
+    <path class="balance" d="M{x} {y_of(piece.bottom)}l-8 {length}h16z" fill="{fill}" stroke="{stroke}" stroke-width="2" stroke-linejoin="round"/>
+
+    """
+}

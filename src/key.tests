@@ -1,0 +1,46 @@
+import ./samples { seesaw, two_planks }
+
+fn key_to(stack: Stack) -> Text {
+  draw(Puzzle.of(stack) else panic("the sample isn't a puzzle"), "1 (easy)")
+}
+
+test "the key names the answer, and says where each wrong choice tips" {
+  svg = key_to(seesaw(2, 1, 3))
+  for line in [
+    "B</tspan>",
+    "At the start, the stack stands",
+    "Take A: plank q tips right",
+    "Its load balances at 8.17, right of the edge at 7.",
+    "Take B: the rest stands",
+    "Take C: plank q tips left",
+    "Its load balances at 4.60, left of the edge at 5.",
+  ] {
+    expect svg.count(line) == 1
+  }
+}
+
+test "each panel marks the balance point of every support, and a wrong choice's edge" {
+  svg = key_to(seesaw(2, 1, 3))
+  expect svg.count(`class="panel"`) == 4
+  expect svg.count(`class="balance"`) == 8
+  expect svg.count(`class="pivot"`) == 2
+
+  // Without C, the plank's load balances at 4.6 columns of 28 units, 3 rows of 18 above the ground.
+  expect svg.contains(`d="M128.8 -54l`)
+  expect svg.contains("rotate(-4 140 -54)")
+}
+
+test "the supports are named from the ground up, whatever choices come between them" {
+  stack = two_planks(12, 4, 1)
+  expect List.filled_by(7, at => piece_name(stack, at)).join(" ") == "p q r s B C A"
+  expect key_to(stack).contains("Take B: plank q tips left")
+}
+
+fn shown(moment: Int, weight: Int) -> Text {
+  balance_point(Load { piece: 0, weight, moment, left: 0, right: 1 })
+}
+
+test "a balance point is rounded to the nearest hundredth" {
+  expect shown(12, 2) == "6.00" and shown(121, 20) == "6.05"
+  expect shown(20, 3) == "6.67" and shown(19, 3) == "6.33" and shown(53, 8) == "6.63"
+}
