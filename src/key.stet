@@ -1,7 +1,7 @@
 // The teacher's page: the starting stack, and what comes of each choice, with the balance points.
 import markup
 import ./balance { Load, Side, carries, load_on }
-import ./picture { Frame, choice_letter, column_width, faint_ink, x_of, y_of }
+import ./picture { Frame, choice_letter, column_width, faint_ink, ink, x_of, y_of }
 import ./puzzle { Puzzle, Tip, outcome }
 import ./stack { Piece, Stack }
 
@@ -28,6 +28,7 @@ pub fn draw(puzzle: Puzzle, name: Str) -> Text {
     parts.push(panel(stack, taken, Frame { x, y, width: panel_width, height: height - 8 }))
   }
 
+  parts.push(working(stack, cases))
   picture.page("Which Box Can Go? Key to puzzle {name}", parts)
 }
 
@@ -170,6 +171,59 @@ fn pointer(piece: Piece, load: Load) -> Html {
 
   """
     <path class="balance" d="M{x} {y_of(piece.bottom)}l-8 {length}h16z" fill="{fill}" stroke="{stroke}" stroke-width="2" stroke-linejoin="round"/>
+
+    """
+}
+
+// A table with a row for each support, from the top down, and a column for each panel.
+fn working(stack: Stack, cases: [Size?]) -> Html {
+  top = panels_top + panels_height + 10
+  first_x = 132
+  case_width = (picture.page_width - 20 - first_x) / cases.size
+
+  var cells = List<Html>(), y = top + 19
+  for index, taken in cases {
+    title = if taken is some(box) { "Take {piece_name(stack, box)}" } else { "At the start" }
+    cells.push(
+      "<text x='{first_x + index * case_width}' y='{y}' font-weight='bold'>{title}</text>\n"
+    )
+  }
+
+  choices = stack.uncovered_boxes()
+  for at in reverse 0..stack.pieces.size {
+    if choices.has(at) { continue }
+    y += 17
+    Load { left, right, .. } = load_on(stack, at, none)
+    cells.push("""
+      <line x1="20" y1="{y - 12}" x2="740" y2="{y - 12}" stroke="#d8e2ea"/>
+      <text class="support" x="20" y="{y}" font-weight="bold">{full_name(stack, at)}</text>
+      <text class="edges" x="72" y="{y}">{left} to {right}</text>
+
+      """)
+    for index, taken in cases {
+      cells.push(division(load_on(stack, at, taken), first_x + index * case_width, y))
+    }
+  }
+
+  """
+    <text x="20" y="{top}" font-size="12" fill="{faint_ink}">The balance point of each piece with all that it carries: (sum of weight × position) ÷ (sum of weights), to two places.</text>
+    <g class="working" font-size="11">
+    <text x="72" y="{top + 19}" font-weight="bold">Edges</text>
+    {cells}</g>
+
+    """
+}
+
+fn division(load: Load, x: Int, y: Int) -> Html {
+  sign = if load.moment * 100 % load.weight == 0 { "=" } else { "≈" }
+  (color, font_weight) = if load.verdict() == :holds {
+    (ink, "normal")
+  } else {
+    (tip_color, "bold")
+  }
+
+  """
+    <text class="division" x="{x}" y="{y}" fill="{color}" font-weight="{font_weight}">{load.moment} ÷ {load.weight} {sign} {balance_point(load)}</text>
 
     """
 }

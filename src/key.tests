@@ -44,3 +44,16 @@ test "a balance point is rounded to the nearest hundredth" {
   expect shown(12, 2) == "6.00" and shown(121, 20) == "6.05"
   expect shown(20, 3) == "6.67" and shown(19, 3) == "6.33" and shown(53, 8) == "6.63"
 }
+
+test "the table works out every support's balance point, and stresses those that are off" {
+  svg = key_to(seesaw(2, 1, 3))
+  expect svg.count(`class="division"`) == 8
+  expect svg.count(">5 to 7<") == 2
+  for cell in ["53 ÷ 8 ≈ 6.63", "83 ÷ 13 ≈ 6.38", "46 ÷ 7 ≈ 6.57", "53 ÷ 10 = 5.30"] {
+    expect svg.contains("font-weight=\"normal\">{cell}<")
+  }
+
+  for cell in ["49 ÷ 6 ≈ 8.17", "79 ÷ 11 ≈ 7.18", "23 ÷ 5 = 4.60"] {
+    expect svg.contains("font-weight=\"bold\">{cell}<")
+  }
+}

@@ -14,7 +14,7 @@ pub table Level | choices: Int | planks: Int | has_traps: Bool {
 // A larger stack would print too small to read, or its key wouldn't fit on a page.
 const last_column = 25
 const top_row = 18
-const most_pieces = 14
+const most_supports = 9
 
 // A balance point stays a tenth of a step from an edge, so that the key can show which side it's
 // on.
@@ -38,7 +38,7 @@ pub fn make_puzzle(level: Level, number: Int) -> Puzzle {
 
 fn has_shape_for(level: Level, stack: Stack) -> Bool {
   stack.pieces.count(piece => piece.kind == :plank) == level.planks
-    and stack.pieces.size <= most_pieces
+    and stack.pieces.size - level.choices <= most_supports
     and stack.pieces.all(piece => piece.right() <= last_column and piece.top() <= top_row)
 }
 
