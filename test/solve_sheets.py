@@ -1,0 +1,207 @@
+#!/usr/bin/env python3
+"""Solves saved sheets as a student would, from the picture alone, and checks each key against that.
+
+It shares nothing with the program: positions come from the ruler, supports from which shapes touch,
+and balance points are exact fractions. An argument sets how many puzzles of each level to try.
+"""
+import math
+import os
+import re
+import subprocess
+import sys
+import xml.etree.ElementTree as xml
+from fractions import Fraction
+
+CHOICES_AND_PLANKS = {"easy": (3, 1), "medium": (4, 2), "hard": (5, 3)}
+
+
+def find(root, *classes):
+    return [element for element in root.iter() if element.get("class") in classes]
+
+
+def number(element, name):
+    return Fraction(element.get(name))
+
+
+def read_ruler(root):
+    """Returns a function from a picture's x to the position on its ruler."""
+    marks = {int(mark.text): number(mark, "x") for mark in find(root, "ruler")}
+    step = marks[1] - marks[0]
+    assert all(x == marks[0] + position * step for position, x in marks.items())
+    return lambda x: (x - marks[0]) / step
+
+
+class Piece:
+    def __init__(self, shape, sheet, position_of):
+        x, width = number(shape, "x"), number(shape, "width")
+        self.kind = shape.get("class")
+        self.left, self.right = position_of(x), position_of(x + width)
+        self.center = (self.left + self.right) / 2
+        self.top = -number(shape, "y")
+        self.bottom = self.top - number(shape, "height")
+
+        def label(name):
+            [text] = [
+                label.text
+                for label in find(sheet, name)
+                if x < number(label, "x") < x + width and self.bottom < -number(label, "y") < self.top
+            ]
+            return text
+
+        self.weight = int(label("weight").removesuffix(" kg"))
+        assert label("position") == f"at {self.center}"
+        self.above = []
+
+    def touches(self, other):
+        return (
+            self.left <= other.right
+            and other.left <= self.right
+            and self.bottom <= other.top
+            and other.bottom <= self.top
+        )
+
+    def load(self, taken):
+        return [self] + [p for upper in self.above if upper is not taken for p in upper.load(taken)]
+
+    def sums(self, taken):
+        load = self.load(taken)
+        return sum(p.weight * p.center for p in load), sum(p.weight for p in load)
+
+    def balance_point(self, taken):
+        return Fraction(*self.sums(taken))
+
+    def tips(self, taken):
+        point = self.balance_point(taken)
+        assert min(abs(point - edge) for edge in self.edges) >= Fraction(1, 10), "a toss-up"
+        return "left" if point < self.edges[0] else "right" if point > self.edges[1] else None
+
+
+def read_sheet(sheet):
+    """Returns the pieces, and the uncovered boxes by their letters."""
+    position_of = read_ruler(sheet)
+    pieces = [Piece(shape, sheet, position_of) for shape in find(sheet, "box", "plank")]
+    for piece in pieces:
+        touched = [p for p in pieces if p is not piece and p.touches(piece) and p.bottom != piece.top]
+        if piece.bottom == 0:
+            assert not touched
+            piece.edges = (piece.left, piece.right)
+            continue
+        [support] = touched
+        assert support.top == piece.bottom
+        piece.edges = (max(piece.left, support.left), min(piece.right, support.right))
+        support.above.append(piece)
+
+    uncovered = [p for p in pieces if p.kind == "box" and not p.above]
+    choices = {}
+    for tag in find(sheet, "choice"):
+        [choices[tag.text]] = [p for p in uncovered if p.center == position_of(number(tag, "x"))]
+    assert len(set(choices.values())) == len(uncovered)
+    return pieces, choices
+
+
+def two_places(point):
+    return "%d.%02d" % divmod(math.floor(point * 100 + Fraction(1, 2)), 100)
+
+
+def read_names(panel, supports):
+    """Returns each support by the name that the key writes on it."""
+    position_of = read_ruler(panel)
+    named = {}
+    for label in panel.iterfind(".//{*}text"):
+        if re.fullmatch("[a-z]", label.text):
+            x, height = position_of(number(label, "x")), -number(label, "y")
+            [piece] = [p for p in supports if p.center == x and p.bottom < height < p.top]
+            named[f"{piece.kind} {label.text}"] = piece
+    assert len(named) == len(supports)
+    return named
+
+
+def check_panel(panel, named, letter, taken):
+    position_of = read_ruler(panel)
+    [verdict], [reason] = find(panel, "verdict"), find(panel, "reason")
+
+    marks = []
+    for mark in find(panel, "balance"):
+        x, y = map(Fraction, re.match(r"M(\S+) (\S+?)l", mark.get("d")).groups())
+        marks.append((position_of(x), -y, mark.get("stroke") != "white"))
+    assert len(marks) == len(named)
+    for piece in named.values():
+        # A mark is placed to a tenth of a unit, and a step of the ruler is 28 of them.
+        assert any(
+            abs(x - piece.balance_point(taken)) <= Fraction(1, 560)
+            and (height, is_off) == (piece.bottom, bool(piece.tips(taken)))
+            for x, height, is_off in marks
+        )
+
+    tipping = [name for name, piece in named.items() if piece.tips(taken)]
+    if not tipping:
+        assert verdict.text == (f"Take {letter}: the rest stands" if taken else "At the start, the stack stands")
+        assert not find(panel, "pivot", "tipping")
+        return
+
+    name = max(tipping, key=lambda name: named[name].bottom)
+    piece = named[name]
+    side = piece.tips(taken)
+    edge = piece.edges[side == "right"]
+    assert verdict.text == f"Take {letter}: {name} tips {side}"
+    assert reason.text == f"Its load balances at {two_places(piece.balance_point(taken))}, {side} of the edge at {edge}."
+    [pivot], [tilted] = find(panel, "pivot"), find(panel, "tipping")
+    assert (position_of(number(pivot, "cx")), -number(pivot, "cy")) == (edge, piece.bottom)
+    assert tilted.get("transform").startswith("rotate(-") == (side == "left")
+    assert len(find(tilted, "box", "plank")) == len(piece.load(taken))
+
+
+def check_table(key, named, cases):
+    assert sorted(row.text for row in find(key, "support")) == sorted(named)
+    for row in find(key, "support"):
+        assert number(row, "y") < int(key.get("viewBox").split()[3]), "the table runs off the page"
+        piece = named[row.text]
+        expected = ["%s to %s" % piece.edges]
+        for _, taken in cases:
+            point = piece.balance_point(taken)
+            sign = "=" if Fraction(two_places(point)) == point else "≈"
+            expected.append("%s ÷ %s %s %s" % (*piece.sums(taken), sign, two_places(point)))
+        assert [cell.text for cell in find(key, "edges", "division") if cell.get("y") == row.get("y")] == expected
+
+
+def check_puzzle(level, sheet, key):
+    pieces, choices = read_sheet(sheet)
+    assert (len(choices), sum(p.kind == "plank" for p in pieces)) == CHOICES_AND_PLANKS[level]
+
+    def tipping(taken):
+        return [p for p in pieces if p is not taken and p.tips(taken)]
+
+    assert not tipping(None), "the stack doesn't stand"
+    [answer] = [letter for letter, box in choices.items() if not tipping(box)]
+    assert [element.text for element in find(key, "answer")] == [answer]
+
+    if level != "easy":
+        wrong = [box for letter, box in choices.items() if letter != answer]
+        assert any(box.weight <= choices[answer].weight for box in wrong)
+        assert any(
+            all(any(p.kind == "plank" for p in piece.load(None)[1:] if box in p.load(None)) for piece in tipping(box))
+            for box in wrong
+        ), "no wrong box tips only what's below its own plank"
+
+    cases = [(None, None)] + sorted(choices.items())
+    panels = find(key, "panel")
+    assert len(panels) == len(cases)
+    named = read_names(panels[0], [p for p in pieces if p.above])
+    for panel, (letter, taken) in zip(panels, cases):
+        check_panel(panel, named, letter, taken)
+    check_table(key, named, cases)
+    return answer
+
+
+count = int(sys.argv[1]) if len(sys.argv) > 1 else 100
+for level in CHOICES_AND_PLANKS:
+    subprocess.run([os.environ["PROGRAM"], "save", level, "-o", level, "--count", str(count)], check=True)
+    answers = ""
+    for puzzle in range(1, count + 1):
+        sheet, key = (xml.parse(f"{level}/{level}-{puzzle}-{page}.svg").getroot() for page in ("sheet", "key"))
+        try:
+            answers += check_puzzle(level, sheet, key)
+        except Exception:
+            print(f"in puzzle {puzzle} ({level}):", file=sys.stderr)
+            raise
+    print(level, {letter: answers.count(letter) for letter in sorted(set(answers))})
