@@ -54,6 +54,7 @@ pub fn outcome(stack: Stack, taken: Size?) -> Outcome {
   claim (result == :stands) == is_standing(stack, taken)
   claim (result == :toss_up) == has_load_on_edge(stack, taken)
   claim if result is :topples(tip) { is_true_tip(stack, taken, tip) }
+  claim if result is :topples(tip) { has_true_figures(stack, taken, tip.load) }
 
   var highest: Tip? = none
   for at in 0..stack.pieces.size {
@@ -103,4 +104,11 @@ spec fn is_true_tip(stack: Stack, taken: Size?, tip: Tip) -> Bool {
     and every upper in at + 1..stack.pieces.size {
       taken == upper or is_held(stack.pieces, upper, taken)
     }
+}
+
+spec fn has_true_figures(stack: Stack, taken: Size?, load: Load) -> Bool {
+  load.weight == balance.load_weight(stack.pieces, load.piece, taken)
+    and load.moment == balance.torque(stack.pieces, load.piece, taken, 0)
+    and load.left == balance.left_edge(stack.pieces, load.piece)
+    and load.right == balance.right_edge(stack.pieces, load.piece)
 }

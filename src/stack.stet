@@ -28,6 +28,19 @@ pub fn Piece.top(self) -> Int { @bottom + @kind.rows }
 
 // Meeting at a side or a corner counts, since a student could take that for a second support.
 fn Piece.touches(self, other: Piece) -> Bool {
+  claim result == any x: Int {
+    any y: Int { has_point(self, x, y) and has_point(other, x, y) }
+  }
+
+  spec corner_x = max(@left(), other.left())
+  spec corner_y = max(@bottom, other.bottom)
+  prove if @left() <= other.right()
+      and other.left() <= @right()
+      and @bottom <= other.top()
+      and other.bottom <= @top() {
+    has_point(self, corner_x, corner_y) and has_point(other, corner_x, corner_y)
+  }
+
   @left() <= other.right()
     and other.left() <= @right()
     and @bottom <= other.top()
@@ -35,7 +48,16 @@ fn Piece.touches(self, other: Piece) -> Bool {
 }
 
 fn Piece.lies_on(self, lower: Piece) -> Bool {
+  // The two have at least one whole step in common.
+  claim result
+    == (@bottom == lower.bottom + lower.kind.rows
+      and (@center - lower.center).abs() + 1 <= @half_width + lower.half_width)
+
   @bottom == lower.top() and @left() < lower.right() and lower.left() < @right()
+}
+
+spec fn has_point(piece: Piece, x: Int, y: Int) -> Bool {
+  (x - piece.center).abs() <= piece.half_width and 0 <= y - piece.bottom <= piece.kind.rows
 }
 
 // The first piece is on the ground. Each other piece lies on its support, which comes earlier in
