@@ -44,3 +44,14 @@ test "a balance point that's within a tenth of a step of an edge is too close" {
   // Without the middle box, the plank's load balances at 54/11, and its edge is at 5.
   expect not is_clear_of_edges(seesaw(6, 9, 3))
 }
+
+fn positions_and_weights(level: Level) -> Text {
+  make_puzzle(level, 1).stack.pieces.map(piece => "{piece.weight}@{piece.center}").join(" ")
+}
+
+// A teacher may print a key long after its sheet. If this fails, those no longer match.
+test "the numbered puzzles don't change from one version to the next" {
+  expect positions_and_weights(:easy) == "1@6 2@7 9@3 8@7 1@11"
+  expect positions_and_weights(:medium) == "8@8 3@7 1@9 4@3 4@4 6@2 6@5 5@10 8@15"
+  expect positions_and_weights(:hard) == "1@12 1@13 7@4 4@4 6@2 3@5 7@15 2@14 7@12 8@16 5@22 8@22"
+}
