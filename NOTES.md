@@ -15,3 +15,18 @@
 5. The key's balance points are right, and each wrong choice tips where the key says it does.
 6. The sheet shows all that a student needs to work out the answer, and doesn't give it away.
 7. The same level and number always make the same puzzle, so a key matches its sheet.
+
+## Other rules that a user would notice
+- Every piece is uniform and an even number of steps wide, so its weight acts on a grid line.
+- Boxes weigh 1 to 9 kg and are 2 steps wide. Planks weigh 1 to 4 kg.
+- The lowest box can tip too. The ground supports its whole width.
+- Nothing hangs over an uncovered box, and those boxes are lettered from left to right.
+- Each letter is as likely as any other to be the answer.
+- Every balance point is at least a tenth of a step from an edge, so rounding to two places on the key
+  never puts one on an edge or across it. A half rounds up.
+- To fit the page, a stack ends by 25 on the ruler, is no taller than six boxes, and has at most nine
+  pieces that carry others.
+- The key calls those pieces p, q, r and so on, and marks only their balance points. An uncovered box
+  sits wholly on its support, and balances at its own center.
+- Two numbers can give the same puzzle by chance. About 1 in 200 of the first 1,500 easy ones is a repeat.
+- `save` writes each key before its sheet, prints nothing, and stops at the first page that it can't save.

@@ -9,8 +9,8 @@ const program = "which-box-can-go"
 
 type Number = Int where it >= 1
 
-// Makes balance puzzles as SVG pages. LEVEL is easy, medium or hard, and each NUMBER from 1 up is
-// a puzzle of its own.
+// Makes balance puzzles as SVG pages. LEVEL is easy, medium or hard, and NUMBER is any whole
+// number from 1 up. The same two always give the same puzzle.
 type Command =
   | sheet(level: Level, number: Number)  // print a puzzle's sheet
   | key(level: Level, number: Number)    // print its key
