@@ -5,8 +5,6 @@ import ./key
 import ./levels { Level, make_puzzle }
 import ./sheet
 
-const program = "which-box-can-go"
-
 type Number = Int where it >= 1
 
 // Makes balance puzzles as SVG pages. LEVEL is easy, medium or hard, and NUMBER is any whole
@@ -50,8 +48,8 @@ fn run(command: Command) {
 }
 
 fn main() -> u8 {
-  command = cli.read<Command>(program) catch e { return cli.report(e) }
-  run(command) catch e { return io.report(1, "{program}: {e}") }
+  command = cli.read<Command>("which-box-can-go") catch e { return cli.report(e) }
+  run(command) catch e { return io.report(1, "which-box-can-go: {e}") }
 
   0
 }

@@ -64,6 +64,7 @@ test "a page that can't be saved is reported, and leaves no sheet without its ke
     write_file("class/easy-1-key.svg/in-the-way", "")
     printed = run_command("save easy -o class")
     expect printed.exit_code == 1 and printed.stderr.contains("easy-1-key.svg")
+    expect printed.stderr.starts_with("which-box-can-go: ")
     expect read_file("class/easy-1-sheet.svg") is none
   })
 }
