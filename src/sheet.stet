@@ -1,5 +1,6 @@
 // The student's page. It's drawn from the stack alone, so it can't give the answer away.
 import markup
+import ./balance
 import ./picture { Frame, choice_letter, faint_ink, ink, x_of, y_of }
 import ./stack { Piece, Stack }
 
@@ -7,6 +8,9 @@ const bear: Html = embed "bear.svg"
 
 // `name` says which puzzle this is, as in "7 (hard)".
 pub fn draw(stack: Stack, name: Str) -> Text {
+  // Every verdict comes from `load_on`, so the sheet can't ask which box is safe.
+  claim never uses balance.load_on
+
   picture.page("Which Box Can Go? Puzzle {name}", [
     heading(name),
     stack_picture(stack),

@@ -1,4 +1,5 @@
-import ./samples { seesaw }
+import ./levels { Level, make_puzzle }
+import ./samples { built, seesaw }
 
 test "the sheet shows every weight and position, and a letter for each choice" {
   svg = draw(seesaw(8, 9, 3), "1 (easy)")
@@ -9,4 +10,17 @@ test "the sheet shows every weight and position, and a letter for each choice" {
   expect svg.count(">at 6<") == 2
   expect svg.count(`class="choice"`) == 3
   expect svg.count(`class="ruler"`) == 13
+}
+
+fn with_weights_hidden(stack: Stack) -> Text {
+  var svg = draw(stack, "1 (easy)")
+  for piece in stack.pieces { svg = svg.replace(">{piece.weight} kg<", ">? kg<") }
+  svg
+}
+
+// The weights decide the answer, so a hint would be something else that changes with them.
+test "other weights change nothing on the sheet but their own numbers" {
+  stack = make_puzzle(each(Level.all), each(1..=5)).stack
+  reweighed = built(stack.pieces.map(piece => Piece { ..piece, weight: 10 - piece.weight }))
+  expect with_weights_hidden(reweighed) == with_weights_hidden(stack)
 }

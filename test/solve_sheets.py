@@ -99,6 +99,27 @@ def read_sheet(sheet):
     return pieces, choices
 
 
+def check_choices(sheet, pieces, choices):
+    from_left = sorted(choices, key=lambda letter: choices[letter].left)
+    assert from_left == list("ABCDE"[: len(choices)])
+    for box in choices.values():
+        assert not any(
+            p.bottom > box.bottom and p.left <= box.right and box.left <= p.right for p in pieces
+        ), "something hangs over a choice"
+
+    # Each letter has a ring of its own under the picture, for the student to mark.
+    offered = []
+    for ring in sorted(sheet.findall("{*}circle"), key=lambda ring: number(ring, "cx")):
+        x, y, radius = (number(ring, name) for name in ("cx", "cy", "r"))
+        [letter] = [
+            text.text
+            for text in sheet.findall("{*}text")
+            if abs(number(text, "x") - x) < radius and abs(number(text, "y") - y) < radius
+        ]
+        offered.append(letter)
+    assert offered == from_left, "the letters to circle aren't the choices"
+
+
 def two_places(point):
     return "%d.%02d" % divmod(math.floor(point * 100 + Fraction(1, 2)), 100)
 
@@ -167,6 +188,7 @@ def check_table(key, named, cases):
 def check_puzzle(level, sheet, key):
     pieces, choices = read_sheet(sheet)
     assert (len(choices), sum(p.kind == "plank" for p in pieces)) == CHOICES_AND_PLANKS[level]
+    check_choices(sheet, pieces, choices)
 
     def tipping(taken):
         return [p for p in pieces if p is not taken and p.tips(taken)]
