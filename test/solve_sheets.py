@@ -23,6 +23,10 @@ def number(element, name):
     return Fraction(element.get(name))
 
 
+def outline(shape):
+    return tuple(number(shape, name) for name in ("x", "y", "width", "height"))
+
+
 def read_ruler(root):
     """Returns a function from a picture's x to the position on its ruler."""
     marks = {int(mark.text): number(mark, "x") for mark in find(root, "ruler")}
@@ -34,7 +38,7 @@ def read_ruler(root):
 class Piece:
     def __init__(self, shape, sheet, position_of):
         x, width = number(shape, "x"), number(shape, "width")
-        self.kind = shape.get("class")
+        self.kind, self.outline = shape.get("class"), outline(shape)
         self.left, self.right = position_of(x), position_of(x + width)
         self.center = (self.left + self.right) / 2
         self.top = -number(shape, "y")
@@ -124,39 +128,59 @@ def two_places(point):
     return "%d.%02d" % divmod(math.floor(point * 100 + Fraction(1, 2)), 100)
 
 
-def read_names(panel, supports):
-    """Returns each support by the name that the key writes on it."""
+def read_letters(panel, pieces):
+    """Returns each piece by the letter that a panel of the key writes on it."""
     position_of = read_ruler(panel)
-    named = {}
+    lettered = {}
     for label in panel.iterfind(".//{*}text"):
-        if re.fullmatch("[a-z]", label.text):
+        if re.fullmatch("[A-Za-z]", label.text):
+            assert label.text not in lettered
             x, height = position_of(number(label, "x")), -number(label, "y")
-            [piece] = [p for p in supports if p.center == x and p.bottom < height < p.top]
-            named[f"{piece.kind} {label.text}"] = piece
-    assert len(named) == len(supports)
-    return named
+            [lettered[label.text]] = [p for p in pieces if p.center == x and p.bottom < height < p.top]
+    assert set(lettered.values()) == set(pieces)
+    return lettered
 
 
-def check_panel(panel, named, letter, taken):
+def read_legend(key):
+    """Returns the color of each symbol in the key's legend, by what it's said to mean."""
+    legend = key.find("{*}g")
+    return {meaning.text: symbol.get("fill") for symbol, meaning in zip(legend[::2], legend[1::2])}
+
+
+def check_drawn(group, pieces):
+    drawn = [(shape.get("class"), outline(shape)) for shape in find(group, "box", "plank")]
+    assert sorted(drawn) == sorted((p.kind, p.outline) for p in pieces)
+
+
+def check_panel(panel, legend, pieces, named, letter, taken):
     position_of = read_ruler(panel)
     [verdict], [reason] = find(panel, "verdict"), find(panel, "reason")
 
+    check_drawn(panel, [p for p in pieces if p is not taken])
+    gaps = [outline(shape) for shape in panel.iterfind(".//{*}rect[@stroke-dasharray]")]
+    assert gaps == ([taken.outline] if taken else [])
+
+    held_fill, off_fill = legend["a balance point that's supported"], legend["one that's past an edge"]
+    assert held_fill != off_fill
     marks = []
     for mark in find(panel, "balance"):
         x, y = map(Fraction, re.match(r"M(\S+) (\S+?)l", mark.get("d")).groups())
-        marks.append((position_of(x), -y, mark.get("stroke") != "white"))
+        marks.append((position_of(x), -y, mark.get("fill")))
     assert len(marks) == len(named)
     for piece in named.values():
         # A mark is placed to a tenth of a unit, and a step of the ruler is 28 of them.
         assert any(
             abs(x - piece.balance_point(taken)) <= Fraction(1, 560)
-            and (height, is_off) == (piece.bottom, bool(piece.tips(taken)))
-            for x, height, is_off in marks
+            and (height, fill) == (piece.bottom, off_fill if piece.tips(taken) else held_fill)
+            for x, height, fill in marks
         )
 
     tipping = [name for name, piece in named.items() if piece.tips(taken)]
+    color = legend["the edge that the load tips over"] if tipping else held_fill
+    assert verdict.get("fill") == panel.find("{*}rect").get("stroke") == color
     if not tipping:
         assert verdict.text == (f"Take {letter}: the rest stands" if taken else "At the start, the stack stands")
+        assert reason.text == "Every balance point is over its support."
         assert not find(panel, "pivot", "tipping")
         return
 
@@ -168,21 +192,32 @@ def check_panel(panel, named, letter, taken):
     assert reason.text == f"Its load balances at {two_places(piece.balance_point(taken))}, {side} of the edge at {edge}."
     [pivot], [tilted] = find(panel, "pivot"), find(panel, "tipping")
     assert (position_of(number(pivot, "cx")), -number(pivot, "cy")) == (edge, piece.bottom)
-    assert tilted.get("transform").startswith("rotate(-") == (side == "left")
-    assert len(find(tilted, "box", "plank")) == len(piece.load(taken))
+    degrees, x, y = map(Fraction, re.fullmatch(r"rotate\((.*)\)", tilted.get("transform"))[1].split())
+    assert degrees < 0 if side == "left" else degrees > 0
+    assert (position_of(x), -y) == (edge, piece.bottom)
+    check_drawn(tilted, piece.load(taken))
 
 
 def check_table(key, named, cases):
-    assert sorted(row.text for row in find(key, "support")) == sorted(named)
-    for row in find(key, "support"):
-        assert number(row, "y") < int(key.get("viewBox").split()[3]), "the table runs off the page"
-        piece = named[row.text]
-        expected = ["%s to %s" % piece.edges]
-        for _, taken in cases:
-            point = piece.balance_point(taken)
+    """Reads each cell as a teacher would, by the heading above it and the name at its left."""
+    [table] = find(key, "working")
+    cells = {(number(cell, "x"), number(cell, "y")): cell for cell in table.findall("{*}text")}
+    top = min(y for _, y in cells)
+    column = {cell.text: x for (x, y), cell in cells.items() if y == top}
+    row = {cell.text: number(cell, "y") for cell in find(table, "support")}
+    headings = {f"Take {letter}" if taken else "At the start": taken for letter, taken in cases}
+    assert sorted(column, key=column.get) == ["Edges", *headings]
+    assert sorted(row) == sorted(named)
+    assert len(table.findall("{*}text")) == len(column) + len(row) * (len(column) + 1)
+
+    for name, piece in named.items():
+        assert row[name] < int(key.get("viewBox").split()[3]), "the table runs off the page"
+        assert cells[column["Edges"], row[name]].text == "%s to %s" % piece.edges
+        for heading, taken in headings.items():
+            cell, point = cells[column[heading], row[name]], piece.balance_point(taken)
             sign = "=" if Fraction(two_places(point)) == point else "≈"
-            expected.append("%s ÷ %s %s %s" % (*piece.sums(taken), sign, two_places(point)))
-        assert [cell.text for cell in find(key, "edges", "division") if cell.get("y") == row.get("y")] == expected
+            assert cell.text == "%s ÷ %s %s %s" % (*piece.sums(taken), sign, two_places(point))
+            assert (cell.get("font-weight") == "bold") == bool(piece.tips(taken))
 
 
 def check_puzzle(level, sheet, key):
@@ -208,9 +243,12 @@ def check_puzzle(level, sheet, key):
     cases = [(None, None)] + sorted(choices.items())
     panels = find(key, "panel")
     assert len(panels) == len(cases)
-    named = read_names(panels[0], [p for p in pieces if p.above])
+    lettered = read_letters(panels[0], pieces)
+    assert choices.items() <= lettered.items(), "the key letters the choices differently"
+    named = {f"{p.kind} {letter}": p for letter, p in lettered.items() if p.above}
     for panel, (letter, taken) in zip(panels, cases):
-        check_panel(panel, named, letter, taken)
+        assert read_letters(panel, pieces) == lettered
+        check_panel(panel, read_legend(key), pieces, named, letter, taken)
     check_table(key, named, cases)
     return answer
 
