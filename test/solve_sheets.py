@@ -4,6 +4,7 @@
 It shares nothing with the program: positions come from the ruler, supports from which shapes touch,
 and balance points are exact fractions. An argument sets how many puzzles of each level to try.
 """
+import itertools
 import math
 import os
 import re
@@ -211,13 +212,41 @@ def check_table(key, named, cases):
     assert len(table.findall("{*}text")) == len(column) + len(row) * (len(column) + 1)
 
     for name, piece in named.items():
-        assert row[name] < int(key.get("viewBox").split()[3]), "the table runs off the page"
+        assert row[name] < view_of(key)[3], "the table runs off the page"
         assert cells[column["Edges"], row[name]].text == "%s to %s" % piece.edges
         for heading, taken in headings.items():
             cell, point = cells[column[heading], row[name]], piece.balance_point(taken)
             sign = "=" if Fraction(two_places(point)) == point else "≈"
             assert cell.text == "%s ÷ %s %s %s" % (*piece.sums(taken), sign, two_places(point))
             assert (cell.get("font-weight") == "bold") == bool(piece.tips(taken))
+
+
+def is_inside(inner, outer):
+    (x, y, width, height), (outer_x, outer_y, outer_width, outer_height) = inner, outer
+    return outer_x <= x <= outer_x + outer_width - width and outer_y <= y <= outer_y + outer_height - height
+
+
+def is_apart(first, second):
+    return any(a[axis] + a[axis + 2] <= b[axis] for a, b in [(first, second), (second, first)] for axis in (0, 1))
+
+
+def view_of(svg):
+    return tuple(map(Fraction, svg.get("viewBox").split()))
+
+
+def check_page(page, title):
+    """Checks that a page says which puzzle it is, and that its pictures are whole and clear of each other."""
+    assert title in [text.text for text in page.findall("{*}text")]
+    pictures = page.findall(".//{*}svg")
+    assert all(is_apart(outline(a), outline(b)) for a, b in itertools.combinations(pictures, 2))
+    for picture in pictures:
+        assert is_inside(outline(picture), view_of(page)), "a picture runs off the page"
+        view, ruler = view_of(picture), [number(mark, "x") for mark in find(picture, "ruler")]
+        for shape in find(picture, "box", "plank"):
+            x, _, width, _ = outline(shape)
+            assert is_inside(outline(shape), view) and x in ruler and x + width in ruler
+        for label in find(picture, "ruler", "choice"):
+            assert is_inside((number(label, "x"), number(label, "y"), 0, 0), view)
 
 
 def check_puzzle(level, sheet, key):
@@ -260,6 +289,8 @@ for level in CHOICES_AND_PLANKS:
     for puzzle in range(1, count + 1):
         sheet, key = (xml.parse(f"{level}/{level}-{puzzle}-{page}.svg").getroot() for page in ("sheet", "key"))
         try:
+            check_page(sheet, f"Puzzle {puzzle} ({level})")
+            check_page(key, f"Which Box Can Go? Key to puzzle {puzzle} ({level})")
             answers += check_puzzle(level, sheet, key)
         except Exception:
             print(f"in puzzle {puzzle} ({level}):", file=sys.stderr)
