@@ -117,8 +117,17 @@ pub fn Stack.uncovered_boxes(self) -> List<Size> {
     if is_uncovered_box(@pieces, at) { result.has(at) }
   }
 
+  claim every at in result { result.count(box => box == at) == 1 }
+  claim every later in 0..result.size {
+    every earlier in 0..later {
+      @pieces[result[earlier]].center <= @pieces[result[later]].center
+    }
+  }
+
   var boxes = List<Size>()
   for at, piece in @pieces {
+    invariant every box in boxes { box < at and boxes.count(other => other == box) == 1 }
+
     if piece.kind == :box and not @pieces.any(upper => upper.support == at) { boxes.push(at) }
   }
 
