@@ -1,9 +1,9 @@
 // The levels of difficulty, and the search for a puzzle that suits one.
 import random
-import ./balance { load_on }
+import ./balance { left_edge, load_on, load_weight, right_edge, torque }
 import ./builder
 import ./puzzle { Puzzle, outcome }
-import ./stack { Stack }
+import ./stack { Stack, is_uncovered_box }
 
 pub table Level | choices: Int | planks: Int | has_traps: Bool {
   easy          | 3            | 1           | false
@@ -21,7 +21,9 @@ const most_supports = 9
 const clearance_divisor = 10
 
 // The same level and number always give the same puzzle.
-pub fn make_puzzle(level: Level, number: Int) -> Puzzle {
+pub fn make_puzzle(level: Level, number: Int) -> Puzzle uses nothing {
+  claim keeps_its_distance(result.stack)
+
   var rng = random.stream(number, Int(level))
 
   // Left to chance, the answer would usually be in the middle, so its place is drawn first.
@@ -67,10 +69,14 @@ fn plank_beneath(stack: Stack, box: Size) -> Size {
 }
 
 fn is_clear_of_edges(stack: Stack) -> Bool {
+  claim result == keeps_its_distance(stack)
+
   is_clear_without(stack, none) and stack.uncovered_boxes().all(box => is_clear_without(stack, box))
 }
 
 fn is_clear_without(stack: Stack, taken: Size?) -> Bool {
+  claim result == keeps_its_distance_without(stack, taken)
+
   for at in 0..stack.pieces.size {
     if taken == at { continue }
     load = load_on(stack, at, taken)
@@ -80,4 +86,26 @@ fn is_clear_without(stack: Stack, taken: Size?) -> Bool {
   }
 
   true
+}
+
+// The rules that the claims are stated in. They spell out their own numbers, so that a change to
+// one of the constants above can't pass unnoticed.
+
+spec fn keeps_its_distance(stack: Stack) -> Bool {
+  keeps_its_distance_without(stack, none) and every box in 0..stack.pieces.size {
+    if is_uncovered_box(stack.pieces, box) { keeps_its_distance_without(stack, box) }
+  }
+}
+
+spec fn keeps_its_distance_without(stack: Stack, taken: Size?) -> Bool {
+  every at in 0..stack.pieces.size {
+    taken == at
+      or (is_a_tenth_from(stack, at, taken, left_edge(stack.pieces, at))
+        and is_a_tenth_from(stack, at, taken, right_edge(stack.pieces, at)))
+  }
+}
+
+// A load's torque about an edge is its weight times the distance to its balance point.
+spec fn is_a_tenth_from(stack: Stack, at: Int, taken: Size?, edge: Int) -> Bool {
+  10 * torque(stack.pieces, at, taken, edge).abs() >= load_weight(stack.pieces, at, taken)
 }
