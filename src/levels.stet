@@ -22,6 +22,8 @@ const clearance_divisor = 10
 
 // The same level and number always give the same puzzle.
 pub fn make_puzzle(level: Level, number: Int) -> Puzzle uses nothing {
+  claim result.stack.uncovered_boxes().size == level.choices
+  claim is_shaped_for(level, result.stack)
   claim keeps_its_distance(result.stack)
 
   var rng = random.stream(number, Int(level))
@@ -32,13 +34,16 @@ pub fn make_puzzle(level: Level, number: Int) -> Puzzle uses nothing {
     stack = builder.random_stack(edit rng, level.choices)
     if not has_shape_for(level, stack) { continue }
     puzzle = Puzzle.of(stack) else continue
-    if stack.uncovered_boxes()[answer_place] != puzzle.answer { continue }
+    choices = stack.uncovered_boxes()
+    if choices.size != level.choices or choices[answer_place] != puzzle.answer { continue }
     if level.has_traps and not (has_light_trap(puzzle) and has_deep_trap(puzzle)) { continue }
     if is_clear_of_edges(stack) { return puzzle }
   }
 }
 
 fn has_shape_for(level: Level, stack: Stack) -> Bool {
+  claim result == is_shaped_for(level, stack)
+
   stack.pieces.count(piece => piece.kind == :plank) == level.planks
     and stack.pieces.size - level.choices <= most_supports
     and stack.pieces.all(piece => piece.right() <= last_column and piece.top() <= top_row)
@@ -90,6 +95,15 @@ fn is_clear_without(stack: Stack, taken: Size?) -> Bool {
 
 // The rules that the claims are stated in. They spell out their own numbers, so that a change to
 // one of the constants above can't pass unnoticed.
+
+// It has the level's planks and fits the page. A box is three rows high.
+spec fn is_shaped_for(level: Level, stack: Stack) -> Bool {
+  stack.pieces.count(piece => piece.kind == :plank) == level.planks
+    and stack.pieces.size <= level.choices + 9
+    and every piece in stack.pieces {
+      piece.center + piece.half_width <= 25 and piece.bottom + piece.kind.rows <= 6 * 3
+    }
+}
 
 spec fn keeps_its_distance(stack: Stack) -> Bool {
   keeps_its_distance_without(stack, none) and every box in 0..stack.pieces.size {
