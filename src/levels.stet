@@ -3,7 +3,7 @@ import random
 import ./balance { left_edge, load_on, load_weight, right_edge, torque }
 import ./builder
 import ./puzzle { Puzzle, outcome }
-import ./stack { Stack, is_uncovered_box }
+import ./stack { Stack, is_uncovered_box, is_under_open_sky }
 
 pub table Level | choices: Int | planks: Int | has_traps: Bool {
   easy          | 3            | 1           | false
@@ -25,6 +25,7 @@ pub fn make_puzzle(level: Level, number: Int) -> Puzzle uses nothing {
   claim result.stack.uncovered_boxes().size == level.choices
   claim is_shaped_for(level, result.stack)
   claim keeps_its_distance(result.stack)
+  claim is_under_open_sky(result.stack.pieces)
 
   var rng = random.stream(number, Int(level))
 
@@ -37,7 +38,7 @@ pub fn make_puzzle(level: Level, number: Int) -> Puzzle uses nothing {
     choices = stack.uncovered_boxes()
     if choices.size != level.choices or choices[answer_place] != puzzle.answer { continue }
     if level.has_traps and not (has_light_trap(puzzle) and has_deep_trap(puzzle)) { continue }
-    if is_clear_of_edges(stack) { return puzzle }
+    if is_clear_of_edges(stack) and stack.has_open_sky() { return puzzle }
   }
 }
 

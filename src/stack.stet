@@ -134,3 +134,34 @@ pub fn Stack.uncovered_boxes(self) -> List<Size> {
   boxes.sort_by(at => @pieces[at].center)
   boxes
 }
+
+// No higher piece is over an uncovered box, or even in line with its side, so a bear can lift it
+// straight up.
+pub spec fn is_under_open_sky(pieces: [Piece]) -> Bool {
+  every at in 0..pieces.size {
+    if is_uncovered_box(pieces, at) {
+      every other in pieces {
+        other.bottom <= pieces[at].bottom
+          or (other.center - pieces[at].center).abs() > other.half_width + pieces[at].half_width
+      }
+    }
+  }
+}
+
+// So under open sky, there's no doubt which box a letter is over, or which is further left.
+pub proof fn choices_share_no_column(stack: Stack, a: Size, b: Size) {
+  require is_under_open_sky(stack.pieces)
+  require is_uncovered_box(stack.pieces, a), is_uncovered_box(stack.pieces, b), a != b
+  claim stack.pieces[a].right() < stack.pieces[b].left()
+    or stack.pieces[b].right() < stack.pieces[a].left()
+}
+
+pub fn Stack.has_open_sky(self) -> Bool {
+  claim result == is_under_open_sky(@pieces)
+
+  @uncovered_boxes().all(box => not @pieces.any(piece => piece.hangs_over(@pieces[box])))
+}
+
+fn Piece.hangs_over(self, lower: Piece) -> Bool {
+  @bottom > lower.bottom and @left() <= lower.right() and lower.left() <= @right()
+}

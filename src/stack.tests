@@ -37,3 +37,15 @@ test "the choices are the boxes with nothing on them, from left to right" {
   ])
   expect stack.uncovered_boxes() == [4, 2]
 }
+
+test "a piece that's over an uncovered box, or in line with its side, shuts out the sky" {
+  base = [
+    box(6, 0, 1, on: none),
+    plank(1, 11, 3, 1, on: 0),
+    box(2, 4, 1, on: 1),
+    box(7, 4, 1, on: 1),
+    box(7, 7, 1, on: 3),
+  ]
+  expect built(base[..] + [plank(4, 10, 10, 1, on: 4)]).has_open_sky()
+  expect not built(base[..] + [plank(each(1, 3), 9, 10, 1, on: 4)]).has_open_sky()
+}
