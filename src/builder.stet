@@ -9,15 +9,29 @@ const heaviest_plank = 4
 // A tower is a list of pieces whose first is a box at its foot, on row 0.
 type Tower = List<Piece> where it.size > 0
 
+// Boxes weigh 1 to 9 kg and are 2 steps wide, and planks weigh 1 to 4 kg.
+pub spec fn are_standard(pieces: [Piece]) -> Bool {
+  every piece in pieces {
+    match piece.kind {
+      :box => 1 <= piece.weight <= 9 and piece.half_width == 1
+      :plank => 1 <= piece.weight <= 4
+    }
+  }
+}
+
 // Returns a stack with this many uncovered boxes, each under open sky. Its left end is at 1.
 pub fn random_stack(edit rng: Rng, choices: Int) -> Stack {
   require choices >= 1
+  claim are_standard(result.pieces)
+  claim every piece in result.pieces { piece.left() >= 1 }
 
   tower = random_tower(edit rng, choices)
   Stack.of(moved(tower, 1 - left_end(tower))) else panic("a tower's branches never touch")
 }
 
 fn random_tower(edit rng: Rng, choices: Int) -> Tower {
+  claim are_standard(result)
+
   if choices == 1 {
     top = [random_box(edit rng, 0)]
     return if rng.below(5) == 0 { on_box(edit rng, top, 0) } else { top }
@@ -30,8 +44,12 @@ fn random_tower(edit rng: Rng, choices: Int) -> Tower {
 
 // Returns a plank, followed by the two or three towers that stand side by side on it.
 fn random_deck(edit rng: Rng, choices: Int) -> List<Piece> {
+  claim are_standard(result)
+
   var branches = List<Tower>(), next_left = 0
   for share in random_shares(edit rng, choices) {
+    invariant every branch in branches { are_standard(branch) }
+
     tower = random_tower(edit rng, share)
     branch = moved(tower, next_left - left_end(tower))
     next_left = right_end(branch) + rng.between(1, 3)
@@ -70,6 +88,8 @@ fn on_box_that_holds(edit rng: Rng, load: [Piece]) -> Tower {
 }
 
 fn on_box(edit rng: Rng, load: [Piece], center: Int) -> Tower {
+  claim if are_standard(load) { are_standard(result) }
+
   var tower: List<Piece> = [random_box(edit rng, center)]
   add_on_first(edit tower, load)
   tower
@@ -82,6 +102,8 @@ fn random_box(edit rng: Rng, center: Int) -> Piece {
 
 // Lifts `load` off the ground, and rests it on the first of `pieces`.
 fn add_on_first(edit pieces: List<Piece>, load: [Piece]) {
+  claim if are_standard(old pieces) and are_standard(load) { are_standard(pieces) }
+
   lift = pieces[0].top()
   first_index = pieces.size
   for piece in load {

@@ -24,6 +24,8 @@ const clearance_divisor = 10
 pub fn make_puzzle(level: Level, number: Int) -> Puzzle uses nothing {
   claim result.stack.uncovered_boxes().size == level.choices
   claim is_shaped_for(level, result.stack)
+  claim builder.are_standard(result.stack.pieces)
+  claim every piece in result.stack.pieces { piece.left() >= 1 }
   claim keeps_its_distance(result.stack)
   claim is_under_open_sky(result.stack.pieces)
 
