@@ -123,3 +123,19 @@ pub spec fn is_held(pieces: [Piece], at: Int, taken: Size?) -> Bool {
   torque(pieces, at, taken, left_edge(pieces, at)) > 0
     and torque(pieces, at, taken, right_edge(pieces, at)) < 0
 }
+
+pub proof fn only_its_carriers_feel_a_removal(pieces: [Piece], at: Int, box: Size) {
+  claim is_carried(pieces, at, box) or every pivot: Int {
+    torque(pieces, at, box, pivot) == torque(pieces, at, none, pivot)
+  }
+}
+
+pub proof fn carriers_form_a_chain(pieces: [Piece], lower: Int, middle: Int, upper: Int) {
+  require lower <= middle, is_carried(pieces, lower, upper), is_carried(pieces, middle, upper)
+  claim is_carried(pieces, lower, middle)
+}
+
+pub proof fn a_carrier_is_lower(stack: Stack, lower: Size, upper: Size) {
+  require lower < upper < stack.pieces.size, is_carried(stack.pieces, lower, upper)
+  claim stack.pieces[lower].bottom < stack.pieces[upper].bottom
+}

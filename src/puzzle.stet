@@ -1,5 +1,5 @@
 // The rules of the puzzle. A Puzzle can only be made here, from a stack that meets all of them.
-import ./balance { Load, Side, is_held, is_on_edge, load_on, tips_left, tips_right }
+import ./balance { Load, Side, is_carried, is_held, is_on_edge, load_on, tips_left, tips_right }
 import ./stack { Stack, is_uncovered_box }
 
 pub type Puzzle { pub readonly stack: Stack, pub readonly answer: Size }
@@ -111,4 +111,19 @@ spec fn has_true_figures(stack: Stack, taken: Size?, load: Load) -> Bool {
     and load.moment == balance.torque(stack.pieces, load.piece, taken, 0)
     and load.left == balance.left_edge(stack.pieces, load.piece)
     and load.right == balance.right_edge(stack.pieces, load.piece)
+}
+
+// `outcome` picks a tip by its place in the list. After one box is taken from a stack that stood,
+// that's also the highest in the picture, and every other load that's off balance carries it.
+pub proof fn the_highest_load_tips(stack: Stack, box: Size, tip: Tip, other: Size) {
+  require box < stack.pieces.size, other < stack.pieces.size
+  require is_standing(stack, none), is_true_tip(stack, box, tip)
+  require other != box, other != tip.load.piece, not is_held(stack.pieces, other, box)
+  claim is_carried(stack.pieces, other, tip.load.piece)
+  claim stack.pieces[other].bottom < stack.pieces[tip.load.piece].bottom
+
+  balance.only_its_carriers_feel_a_removal(stack.pieces, other, box)
+  balance.only_its_carriers_feel_a_removal(stack.pieces, tip.load.piece, box)
+  balance.carriers_form_a_chain(stack.pieces, other, tip.load.piece, box)
+  balance.a_carrier_is_lower(stack, other, tip.load.piece)
 }
