@@ -69,6 +69,27 @@ test "a page that can't be saved is reported, and leaves no sheet without its ke
   })
 }
 
+test "a batch stops at the first page that can't be saved, and keeps the rest" with scenarios {
+  with_tool(() => {
+    write_file("class/easy-2-sheet.svg/in-the-way", "")
+    printed = run_command("save easy -o class --count 3")
+    expect printed.exit_code == 1 and printed.stdout == ""
+    expect printed.stderr.contains("easy-2-sheet.svg")
+    expect read_file("class/easy-1-sheet.svg") == run_command("sheet easy 1").stdout
+    expect read_file("class/easy-2-key.svg") == run_command("key easy 2").stdout
+    expect read_file("class/easy-3-key.svg") is none
+  })
+}
+
+test "`save` replaces old pages of the same names" with scenarios {
+  with_tool(() => {
+    page = each("sheet", "key")
+    write_file("class/easy-1-{page}.svg", "an old page")
+    expect run_command("save easy -o class") == CommandResult {}
+    expect read_file("class/easy-1-{page}.svg") == run_command("{page} easy 1").stdout
+  })
+}
+
 test "two runs can save to one folder at once" with scenarios {
   with_tool(() => check_concurrent("save easy -o class", "save easy -o class --count 2"))
 }
