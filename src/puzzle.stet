@@ -123,6 +123,8 @@ pub proof fn the_highest_load_tips(stack: Stack, box: Size, tip: Tip, other: Siz
   claim stack.pieces[other].bottom < stack.pieces[tip.load.piece].bottom
 
   balance.only_its_carriers_feel_a_removal(stack.pieces, other, box)
+
+  // Both loads were held before, so both carried the box, and one of them carries the other.
   balance.only_its_carriers_feel_a_removal(stack.pieces, tip.load.piece, box)
   balance.carriers_form_a_chain(stack.pieces, other, tip.load.piece, box)
   balance.a_carrier_is_lower(stack, other, tip.load.piece)
