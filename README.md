@@ -38,13 +38,38 @@ against the torques about each edge, in exact whole numbers. It accepts a stack 
 - exactly one uncovered box can be taken with the rest still standing, and that box is the answer
 - no balance point is right on an edge, at any level, before or after any uncovered box is taken.
 
-It's also proved that the sums behind each balance point are right, and that the load that's found to
-tip does tip, on the side that's given.
+The search **checks each puzzle for more at run time**, and it's proved to return none that fails:
+- every balance point is at least a tenth of a step from each edge, before and after any uncovered box
+  is taken
+- nothing hangs over an uncovered box, so no two choices share a column
+- it has its level's number of choices and planks (that those numbers are the ones above is tested)
+- it ends by 25 on the ruler, is no taller than six boxes, and has at most nine pieces besides the choices.
 
-**The rest is only tested:** that the search finds a puzzle, that it suits its level, that its number
-always gives the same one, and all that's drawn and written on the pages. For 100 puzzles of each
-level, test/solve_sheets.py solves the sheet from its picture alone, and compares the key's answer,
-marks and arithmetic with its own.
+**These are proved outright:**
+- Boxes weigh 1 to 9 kg and are 2 steps wide, planks weigh 1 to 4 kg, and nothing is left of 1.
+- The list of choices has every uncovered box just once, from left to right, and nothing else.
+- The sums behind each balance point are right. The load that's found to tip does tip, on the side
+  that's given, and it's the highest that the removal put off balance.
+- A balance point's text is the nearest hundredth, with a half rounded up. Rounding never moves a point
+  that's a tenth of a step from an edge onto it or across it.
+
+The compiler also checks that the search can't read a clock, a file or the system's random numbers, and
+that the sheet's drawing never calls the code that weighs a load.
+
+The proofs cover calls that return, so they don't show that the search ends, or that nothing panics.
+They stop short of the pages, too: that each letter, figure and mark is put in the right place isn't
+proved.
+
+**The rest is only tested:**
+- That the search finds a puzzle, and that a number keeps its puzzle from one version to the next.
+  test/pinned_puzzles.stet pins the first 1,000 of each level, and 40 of each with large numbers.
+- All that's drawn and written on the pages, and the traps in medium and hard. For 100 puzzles of each
+  level, test/solve_sheets.py solves the sheet from its picture alone. It checks the letters to circle,
+  and compares the key's answer, panels, marks and table with its own work. It reads coordinates and
+  doesn't render, so it wouldn't notice text that overlaps or is hard to read.
+- That nothing on a sheet changes with the weights but their own numbers, so that it holds no hint.
+- That each letter is about as often the answer, which is counted for easy alone.
+- The command line and saving.
 
 ## The code
 
