@@ -1,3 +1,4 @@
+import ./levels { make_puzzle }
 import ./samples { seesaw, two_planks }
 
 fn key_to(stack: Stack) -> Text {
@@ -28,6 +29,21 @@ test "each panel marks the balance point of every support, and a wrong choice's 
   // Without C, the plank's load balances at 4.6 columns of 28 units, 3 rows of 18 above the ground.
   expect svg.contains(`d="M128.8 -54l`)
   expect svg.contains("rotate(-4 140 -54)")
+}
+
+// Returns the number between `before`, which ends with a quote, and the quote that matches it.
+fn number_after(svg: Str, before: Str) -> Int {
+  (_, some(rest)) = svg.cut_text(before) else panic("the key has no such attribute")
+  rest.cut_text(before.last_bytes(1)).0.to_int() else panic("the attribute isn't a whole number")
+}
+
+test "the dot is clear of the name of a plank that tips about its own center" {
+  panel = draw(make_puzzle(:easy, 1), "1 (easy)").split_text(`class="panel"`).get(2) else never
+  expect panel.contains("Take A: plank q tips right")
+
+  // The dot reaches 6 units to each side, and so does the letter.
+  name = panel.lines().first_where(line => line.ends_with(">q</text>")) else never
+  expect (number_after(name, "<text x='") - number_after(panel, `"pivot" cx="`)).abs() > 12
 }
 
 test "the supports are named from the ground up, whatever choices come between them" {
