@@ -4,6 +4,7 @@
 It shares nothing with the program: positions come from the ruler, supports from which shapes touch,
 and balance points are exact fractions. An argument sets how many puzzles of each level to try.
 """
+import cmath
 import itertools
 import math
 import os
@@ -148,6 +149,11 @@ def read_legend(key):
     return {meaning.text: symbol.get("fill") for symbol, meaning in zip(legend[::2], legend[1::2])}
 
 
+def read_tilt(group):
+    """Returns the degrees that a group is turned by, and the x and y that it turns about."""
+    return map(Fraction, re.fullmatch(r"rotate\((.*)\)", group.get("transform"))[1].split())
+
+
 def check_drawn(group, pieces):
     drawn = [(shape.get("class"), outline(shape)) for shape in find(group, "box", "plank")]
     assert sorted(drawn) == sorted((p.kind, p.outline) for p in pieces)
@@ -193,10 +199,70 @@ def check_panel(panel, legend, pieces, named, letter, taken):
     assert reason.text == f"Its load balances at {two_places(piece.balance_point(taken))}, {side} of the edge at {edge}."
     [pivot], [tilted] = find(panel, "pivot"), find(panel, "tipping")
     assert (position_of(number(pivot, "cx")), -number(pivot, "cy")) == (edge, piece.bottom)
-    degrees, x, y = map(Fraction, re.fullmatch(r"rotate\((.*)\)", tilted.get("transform"))[1].split())
+    degrees, x, y = read_tilt(tilted)
     assert degrees < 0 if side == "left" else degrees > 0
     assert (position_of(x), -y) == (edge, piece.bottom)
     check_drawn(tilted, piece.load(taken))
+
+
+def corners_of(element):
+    """Returns the convex polygon that a letter or a mark takes up, or none for anything else."""
+    if element.get("class") == "pivot":
+        x, y, radius = (float(element.get(name)) for name in ("cx", "cy", "r"))
+        angles = [math.radians(degrees) for degrees in range(0, 360, 30)]
+        return [(x + radius * math.cos(angle), y + radius * math.sin(angle)) for angle in angles]
+    if element.get("class") == "balance":
+        x, y, dx, dy, base = map(float, re.fullmatch(r"M(\S+) (\S+)l(\S+) (\S+)h(\S+)z", element.get("d")).groups())
+        return [(x, y), (x + dx, y + dy), (x + dx + base, y + dy)]
+    if re.fullmatch("[A-Za-z]", element.text or ""):
+        # These are the sizes of Helvetica Bold's letters, and the width is that of its w.
+        x, y, size = (float(element.get(name)) for name in ("x", "y", "font-size"))
+        above = 0.72 if element.text.isupper() else 0.68 if element.text == "t" else 0.55
+        below = 0.21 if element.text in "pq" else 0
+        return rectangle(x - 0.39 * size, y - above * size, 0.78 * size, (above + below) * size)
+    return None
+
+
+def rectangle(x, y, width, height):
+    return [(x, y), (x + width, y), (x + width, y + height), (x, y + height)]
+
+
+def painted(group):
+    """Returns each element with its polygon as it's seen, after any tilt, in the order of painting."""
+    shapes = []
+    for element in group:
+        corners = corners_of(element)
+        shapes += [(element, corners)] if corners else painted(element)
+    if group.get("class") != "tipping":
+        return shapes
+
+    degrees, pivot_x, pivot_y = map(float, read_tilt(group))
+    pivot, turn = complex(pivot_x, pivot_y), cmath.rect(1, math.radians(degrees))
+
+    def tilted(corner):
+        point = pivot + (complex(*corner) - pivot) * turn
+        return point.real, point.imag
+
+    return [(element, list(map(tilted, corners))) for element, corners in shapes]
+
+
+def overlaps(first, second):
+    """Two convex polygons overlap unless they're apart when seen along a side of one of them."""
+    for polygon in (first, second):
+        for (x1, y1), (x2, y2) in zip(polygon, polygon[1:] + polygon[:1]):
+            a, b = ([x * (y2 - y1) - y * (x2 - x1) for x, y in corners] for corners in (first, second))
+            if max(a) <= min(b) or max(b) <= min(a):
+                return False
+    return True
+
+
+def check_legible(panel):
+    shapes = painted(panel)
+    for letter, room in shapes:
+        if letter.tag.endswith("text"):
+            for other, corners in shapes:
+                if other.get("class") in ("balance", "pivot"):
+                    assert not overlaps(room, corners), f"a {other.get('class')} mark is on the letter {letter.text}"
 
 
 def check_table(key, named, cases):
@@ -278,6 +344,7 @@ def check_puzzle(level, sheet, key):
     for panel, (letter, taken) in zip(panels, cases):
         assert read_letters(panel, pieces) == lettered
         check_panel(panel, read_legend(key), pieces, named, letter, taken)
+        check_legible(panel)
     check_table(key, named, cases)
     return answer
 
