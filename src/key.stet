@@ -133,9 +133,8 @@ fn marked_stack(stack: Stack, taken: Size?, tip: Tip?) -> List<Html> {
   for at, piece in stack.pieces {
     is_tipping = tip is some(found) and carries(stack, found.load.piece, at)
     edit layer = if is_tipping { tipping } else { resting }
-    name = piece_name(stack, at)
     paint = if is_tipping { tipping_paint } else { resting_paint }
-    layer.push(if taken == at { gap_left_by(piece, name) } else { named_piece(piece, name, paint) })
+    layer.push(if taken == at { gap_left_by(stack, at) } else { named_piece(stack, at, paint) })
 
     // A choice carries nothing, so it balances at its own center. The tipping load is marked below.
     if not choices.has(at) and tip?.load.piece != at {
@@ -156,22 +155,27 @@ fn marked_stack(stack: Stack, taken: Size?, tip: Tip?) -> List<Html> {
   resting
 }
 
-fn named_piece(piece: Piece, name: Str, paint: Str) -> Html {
-  x = x_of(piece.center)
-  y = y_of(piece.bottom)
-  label: Html = match piece.kind {
-    :box => "<text x='{x}' y='{y - 19}' font-size='24' font-weight='bold'>{name}</text>\n"
-    :plank => "<text x='{x}' y='{y - 5}' font-size='19' font-weight='bold'>{name}</text>\n"
+// A box's name fits between the triangles at its top and its foot. A plank's is over the middle of
+// its support, since the marks of a load that tips are at an edge or beyond it.
+fn named_piece(stack: Stack, at: Size, paint: Str) -> Html {
+  piece = stack.pieces[at]
+  Load { left, right, .. } = load_on(stack, at, none)
+  (x, rise, size) = match piece.kind {
+    :box => (x_of(piece.center), 21, 24)
+    :plank => ((x_of(left) + x_of(right)) / 2, 5, 19)
   }
 
-  "{picture.body(piece, paint)}{label}"
+  """
+    {picture.body(piece, paint)}<text x='{x}' y='{y_of(piece.bottom) - rise}' font-size='{size}' font-weight='bold'>{piece_name(stack, at)}</text>
+
+    """
 }
 
-fn gap_left_by(box: Piece, name: Str) -> Html {
-  Frame { x, y, width, height } = picture.outline(box)
+fn gap_left_by(stack: Stack, box: Size) -> Html {
+  Frame { x, y, width, height } = picture.outline(stack.pieces[box])
   """
     <rect x="{x}" y="{y}" width="{width}" height="{height}" fill="none" stroke="{faint_ink}" stroke-width="1.5" stroke-dasharray="5 5"/>
-    <text x="{x + width / 2}" y="{y + 35}" font-size="24" fill="{faint_ink}" opacity="0.6">{name}</text>
+    <text x="{x + width / 2}" y="{y + 33}" font-size="24" fill="{faint_ink}" opacity="0.6">{piece_name(stack, box)}</text>
 
     """
 }
@@ -180,7 +184,7 @@ fn gap_left_by(box: Piece, name: Str) -> Html {
 // up and a box's points down, which keeps both clear of the planks' names.
 fn pointer(piece: Piece, load: Load) -> Html {
   x = (F64(load.moment * column_width) / F64(load.weight)).to_fixed(1)
-  length = if piece.kind == :plank { 15 } else { -15 }
+  length = if piece.kind == :plank { 14 } else { -14 }
   (fill, stroke) = if load.verdict() == :holds {
     (safe_color, "white")
   } else {

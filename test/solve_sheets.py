@@ -138,7 +138,9 @@ def read_letters(panel, pieces):
         if re.fullmatch("[A-Za-z]", label.text):
             assert label.text not in lettered
             x, height = position_of(number(label, "x")), -number(label, "y")
-            [lettered[label.text]] = [p for p in pieces if p.center == x and p.bottom < height < p.top]
+            [piece] = [p for p in pieces if p.left < x < p.right and p.bottom < height < p.top]
+            assert x == (piece.center if piece.kind == "box" else sum(piece.edges) / 2)
+            lettered[label.text] = piece
     assert set(lettered.values()) == set(pieces)
     return lettered
 
