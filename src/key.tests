@@ -46,6 +46,15 @@ test "the dot is clear of the name of a plank that tips about its own center" {
   expect (number_after(name, "<text x='") - number_after(panel, `"pivot" cx="`)).abs() > 12
 }
 
+test "a balance point that's just past an edge isn't hidden under the dot" {
+  panel = draw(make_puzzle(:easy, 3), "3 (easy)").split_text(`class="panel"`).get(2) else never
+  expect panel.contains("Its load balances at 6.13, right of the edge at 6.")
+
+  // The triangle's tip is 3.5 units from the dot's center, so it has to be painted later.
+  (_, some(after_dot)) = panel.cut_text(`class="pivot" cx="168"`) else never
+  expect after_dot.contains(`class="balance" d="M171.5 -54l`)
+}
+
 test "the supports are named from the ground up, whatever choices come between them" {
   stack = two_planks(12, 4, 1)
   expect List.filled_by(7, at => piece_name(stack, at)).join(" ") == "p q r s B C A"
