@@ -208,7 +208,9 @@ def check_panel(panel, legend, pieces, named, letter, taken):
 
 
 def corners_of(element):
-    """Returns the convex polygon that a letter or a mark takes up, or none for anything else."""
+    """Returns the convex polygon that a piece, a letter or a mark takes up, or none for anything else."""
+    if element.get("class") in ("box", "plank"):
+        return rectangle(*map(float, outline(element)))
     if element.get("class") == "pivot":
         x, y, radius = (float(element.get(name)) for name in ("cx", "cy", "r"))
         angles = [math.radians(degrees) for degrees in range(0, 360, 30)]
@@ -259,12 +261,21 @@ def overlaps(first, second):
 
 
 def check_legible(panel):
+    """Checks that no mark is on a letter, and that the tip of each triangle can be seen."""
     shapes = painted(panel)
     for letter, room in shapes:
         if letter.tag.endswith("text"):
             for other, corners in shapes:
                 if other.get("class") in ("balance", "pivot"):
                     assert not overlaps(room, corners), f"a {other.get('class')} mark is on the letter {letter.text}"
+
+    for order, (mark, corners) in enumerate(shapes):
+        if mark.get("class") == "balance":
+            # This is the quarter of its height that's nearest to the balance point.
+            (x, y), *_ = corners
+            tip = [(x + (corner_x - x) / 4, y + (corner_y - y) / 4) for corner_x, corner_y in corners]
+            for other, cover in shapes[order + 1 :]:
+                assert not overlaps(tip, cover), f"a {other.get('class')} hides a balance point"
 
 
 def check_table(key, named, cases):
