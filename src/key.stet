@@ -149,9 +149,12 @@ fn marked_stack(stack: Stack, taken: Size?, tip: Tip?) -> List<Html> {
   degrees = if side == :left { -4 } else { 4 }
   resting.push("""
     <g class="tipping" transform="rotate({degrees} {x} {y})">{tipping}</g>
-    {pointer(piece, load)}<circle class="pivot" cx="{x}" cy="{y}" r="6" fill="{tip_color}"/>
+    <circle class="pivot" cx="{x}" cy="{y}" r="6" fill="{tip_color}"/>
 
     """)
+
+  // This comes last, since the dot would hide a balance point that's only just past the edge.
+  resting.push(pointer(piece, load))
   resting
 }
 
