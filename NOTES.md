@@ -5,7 +5,11 @@
 - **Which removals does the edge rule cover?** Here, each removal of one uncovered box from the starting
   stack, right or wrong, and at every level, even beneath one that has already tipped.
 - **Where does a stack tip when several levels are off balance?** The key draws the highest of them
-  tipping, and marks the others too.
+  tipping, and marks the others too. In 7% of medium puzzles and 30% of hard ones, some choice puts two
+  levels off balance in opposite directions, as D does in hard 2. A student who names the lower is right too.
+- **May a guess beat chance?** Here some do. The lightest box is the answer in 57% of easy puzzles, and
+  the lowest in 45% of medium and 41% of hard ones. In those two levels, a box that's lighter than all
+  the other choices is never the answer. Evening that out would change the numbered puzzles.
 
 ## Rules that must always hold
 1. Every piece rests on just one support, and touches nothing else but what rests on it.
@@ -28,5 +32,9 @@
   pieces that carry others.
 - The key calls those pieces p, q, r and so on, and marks only their balance points. An uncovered box
   sits wholly on its support, and balances at its own center.
+- A plank's triangle points up and a box's points down, each with its tip at the balance point.
+- The marks higher up in a tipping load tilt with it, so they can be up to about half a step from their
+  places on the ruler. The table has the true figures.
 - Two numbers can give the same puzzle by chance. About 1 in 200 of the first 1,500 easy ones is a repeat.
 - `save` writes each key before its sheet, prints nothing, and stops at the first page that it can't save.
+  It won't save a page over a link.

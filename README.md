@@ -65,9 +65,11 @@ proved.
   test/pinned_puzzles.stet pins the first 1,000 of each level, and 40 of each with large numbers.
 - All that's drawn and written on the pages, and the traps in medium and hard. For 100 puzzles of each
   level, test/solve_sheets.py solves the sheet from its picture alone. It checks the letters to circle,
-  and compares the key's answer, panels, marks and table with its own work. It reads coordinates and
-  doesn't render, so it wouldn't notice text that overlaps or is hard to read.
-- That nothing on a sheet changes with the weights but their own numbers, so that it holds no hint.
+  and compares the key's answer, panels, marks and table with its own work. It also checks that no mark
+  is on a letter, and that nothing is painted over a balance point. It reads coordinates and doesn't
+  render, so it wouldn't notice other text that overlaps or is hard to read.
+- That nothing on a sheet changes with the weights but their own numbers, so that the drawing adds no
+  hint. Some guesses still beat chance, as NOTES.md says.
 - That each letter is about as often the answer, which is counted for easy alone.
 - The command line and saving.
 

@@ -200,7 +200,7 @@ fn pointer(piece: Piece, load: Load) -> Html {
     """
 }
 
-// A table with a row for each support, from the top down, and a column for each panel.
+// A table with a column for each panel, and a row for each support, above the one that it rests on.
 fn working(stack: Stack, cases: [Size?]) -> Html {
   top = panels_top + panels_height + 10
   first_x = 132

@@ -1,4 +1,4 @@
-// The student's page. It's drawn from the stack alone, so it can't give the answer away.
+// The student's page. It's drawn from the stack alone, and isn't told the answer.
 import markup
 import ./balance
 import ./picture { Frame, choice_letter, faint_ink, ink, x_of, y_of }
@@ -8,7 +8,8 @@ const bear: Html = embed "bear.svg"
 
 // `name` says which puzzle this is, as in "7 (hard)".
 pub fn draw(stack: Stack, name: Str) -> Text {
-  // Every verdict comes from `load_on`, so the sheet can't ask which box is safe.
+  // Every verdict comes from `load_on`, so the sheet can't ask which box is safe. That it does no
+  // sums of its own is only tested.
   claim never uses balance.load_on
 
   picture.page("Which Box Can Go? Puzzle {name}", [
