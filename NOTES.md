@@ -1,15 +1,7 @@
 # Notes
 
 ## Open questions about the spec
-- **Do planks weigh anything?** The spec doesn't say. Here they do, and the sheet shows their weights.
-- **Which removals does the edge rule cover?** Here, each removal of one uncovered box from the starting
-  stack, right or wrong, and at every level, even beneath one that has already tipped.
-- **Where does a stack tip when several levels are off balance?** The key draws the highest of them
-  tipping, and marks the others too. In 7% of medium puzzles and 30% of hard ones, some choice puts two
-  levels off balance in opposite directions, as D does in hard 2. A student who names the lower is right too.
-- **May a guess beat chance?** Here some do. The lightest box is the answer in 57% of easy puzzles, and
-  the lowest in 45% of medium and 41% of hard ones. In those two levels, a box that's lighter than all
-  the other choices is never the answer. Evening that out would change the numbered puzzles.
+None.
 
 ## Rules that must always hold
 1. Every piece rests on just one support, and touches nothing else but what rests on it.
@@ -18,9 +10,24 @@
 4. No answer is a toss-up: no balance point lands right on an edge, before or after a removal.
 5. The key's balance points are right, and each wrong choice tips where the key says it does.
 6. The sheet shows all that a student needs to work out the answer, and doesn't give it away.
-7. The same level and number always make the same puzzle, so a key matches its sheet.
+7. The same level and number always make the same puzzle, in a set or alone, so a key matches its sheet.
+8. No two puzzles in a class set are the same or mirror images, and no number is passed over for any
+   other reason.
+9. A set's nth sheet, key and line are of the same student and puzzle. The line names exactly the pieces
+   that each wrong choice puts off balance, each with its true side.
+10. Nothing in sheets.html, seen or unseen, tells an answer.
 
 ## Other rules that a user would notice
+The owner has settled these four:
+- Planks have weight, and the sheet shows it.
+- The edge rule covers each removal of one uncovered box from the starting stack, right or wrong, and
+  every level, even beneath one that has already tipped.
+- When several loads are off balance, the key tilts and captions the highest, and marks the others too.
+  They may go opposite ways, as with D in hard 2. A student who names any of them is right.
+- A guess may beat chance. The lightest box is the answer in 57% of easy puzzles, and the lowest in 45% of
+  medium and 41% of hard ones. In those two levels, a strictly lightest box is never the answer.
+
+The rest:
 - Every piece is uniform and an even number of steps wide, so its weight acts on a grid line.
 - Boxes weigh 1 to 9 kg and are 2 steps wide. Planks weigh 1 to 4 kg.
 - The lowest box can tip too. The ground supports its whole width.
@@ -30,11 +37,19 @@
   never puts one on an edge or across it. A half rounds up.
 - To fit the page, a stack ends by 25 on the ruler, is no taller than six boxes, and has at most nine
   pieces that carry others.
-- The key calls those pieces p, q, r and so on, and marks only their balance points. An uncovered box
-  sits wholly on its support, and balances at its own center.
+- The sheet and the key call those pieces p, q, r and so on. The key marks only their balance points, and
+  the stretches where they touch their supports. An uncovered box sits wholly on its support, and
+  balances at its own center.
+- On the sheet, those names are small italics, clear of the weights and positions. On the key, a plank's
+  letter stays inside its outline.
+- The sheet's blank table has the key's rows and columns, and its rows print at least 6 mm high.
+- A key's panels are no taller than their pictures need. Its table has the largest type that fits in the
+  rest of the page, with each division on two lines if that allows larger type.
 - A plank's triangle points up and a box's points down, each with its tip at the balance point.
 - The marks higher up in a tipping load tilt with it, so they can be up to about half a step from their
-  places on the ruler. The table has the true figures.
+  places on the ruler. The table has the true figures. The tipping piece's own stretch stays on its support.
 - Two numbers can give the same puzzle by chance. About 1 in 200 of the first 1,500 easy ones is a repeat.
+  Only `class` passes over repeats, and only within one set.
 - `save` writes each key before its sheet, prints nothing, and stops at the first page that it can't save.
   It won't save a page over a link.
+- If `class` saves keys.html and then can't save sheets.html, any older sheets.html stays, and doesn't match.
