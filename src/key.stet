@@ -1,7 +1,8 @@
 // The teacher's page: the starting stack, and what comes of each choice, with the balance points.
 import markup
 import ./balance { Load, Side, carries, load_on }
-import ./picture { Frame, choice_letter, column_width, faint_ink, ink, x_of, y_of }
+import ./names { full_name, piece_name }
+import ./picture { Frame, column_width, faint_ink, ink, x_of, y_of }
 import ./puzzle { Puzzle, Tip, outcome }
 import ./stack { Piece, Stack }
 
@@ -43,18 +44,6 @@ fn heading(name: Str, answer: Str) -> Html {
     </g>
 
     """
-}
-
-// A choice has its letter from the sheet. The other pieces are p, q, r and so on, from the ground.
-fn piece_name(stack: Stack, at: Size) -> Text {
-  choices = stack.uncovered_boxes()
-  if choices.find(at) is some(place) { return choice_letter(place) }
-
-  "{Char(u8(Int('p') + at - choices.count(choice => choice < at)))}"
-}
-
-fn full_name(stack: Stack, at: Size) -> Text {
-  "{stack.pieces[at].kind.name} {piece_name(stack, at)}"
 }
 
 fn panel(stack: Stack, taken: Size?, frame: Frame) -> Html {

@@ -15,9 +15,6 @@ pub data Frame { x: Int, y: Int, width: Int, height: Int }
 pub fn x_of(column: Int) -> Int { column * column_width }
 pub fn y_of(row: Int) -> Int { -row * row_height }
 
-// Returns the letter of the uncovered box that's this many places from the left.
-pub fn choice_letter(place: Int) -> Text { "{Char(u8(Int('A') + place))}" }
-
 // Puts `content` on a grid that's just large enough for the stack, and fits that in the frame.
 pub fn scene(stack: Stack, frame: Frame, content: [Html]) -> Html {
   columns = (stack.pieces.map(piece => piece.right()).max() else never) + 1
@@ -71,7 +68,7 @@ pub fn outline(piece: Piece) -> Frame {
   }
 }
 
-pub fn body(piece: Piece, paint: Str) -> Html {
+pub fn body(piece: Piece, paint: Str, has_hand_hold: Bool = true) -> Html {
   Frame { x, y, width, height } = outline(piece)
   shape: Html = """
     <rect class="{piece.kind.name}" x="{x}" y="{y}" width="{width}" height="{height}" fill="{paint}" stroke="{ink}" stroke-width="1.5"/>
@@ -79,21 +76,26 @@ pub fn body(piece: Piece, paint: Str) -> Html {
     """
   match piece.kind {
     :plank => shape
-    :box => "{shape}{hive_details(outline(piece))}"
+    :box => "{shape}{hive_details(outline(piece), has_hand_hold)}"
   }
 }
 
 // A hand hold, and the joints at the corners.
-fn hive_details(box: Frame) -> Html {
-  var joints = List<Html>()
+fn hive_details(box: Frame, has_hand_hold: Bool) -> Html {
+  var details = List<Html>()
+  if has_hand_hold {
+    x = box.x + box.width / 2 - 10
+    details.push("<rect x='{x}' y='{box.y + 5}' width='20' height='5' rx='2.5'/>")
+  }
+
   for y in box.y + 9..box.y + box.height by 18 {
     for x in [box.x, box.x + box.width - 4] {
-      joints.push("<rect x='{x}' y='{y}' width='4' height='9'/>")
+      details.push("<rect x='{x}' y='{y}' width='4' height='9'/>")
     }
   }
 
   """
-    <g fill="{ink}" opacity="0.3"><rect x="{box.x + box.width / 2 - 10}" y="{box.y + 5}" width="20" height="5" rx="2.5"/>{joints}</g>
+    <g fill="{ink}" opacity="0.3">{details}</g>
 
     """
 }

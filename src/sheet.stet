@@ -1,7 +1,8 @@
 // The student's page. It's drawn from the stack alone, and isn't told the answer.
 import markup
 import ./balance
-import ./picture { Frame, choice_letter, faint_ink, ink, x_of, y_of }
+import ./names { choice_letter, piece_name }
+import ./picture { Frame, faint_ink, ink, x_of, y_of }
 import ./stack { Piece, Stack }
 
 const bear: Html = embed "bear.svg"
@@ -12,21 +13,22 @@ pub fn draw(stack: Stack, name: Str) -> Text {
   // sums of its own is only tested.
   claim never uses balance.load_on
 
+  choices = stack.uncovered_boxes().size
   picture.page("Which Box Can Go? Puzzle {name}", [
-    heading(name),
+    heading(name, choices),
     stack_picture(stack),
-    answer_area(stack.uncovered_boxes().size),
+    answer_area(choices),
   ])
 }
 
-fn heading(name: Str) -> Html {
+fn heading(name: Str, choices: Int) -> Html {
   """
     <text x="20" y="50" font-size="32" font-weight="bold">Which Box Can Go?</text>
     <text x="20" y="74" font-size="14" fill="{faint_ink}">Puzzle {name}</text>
     <text x="300" y="74" font-size="14" fill="{faint_ink}">Name</text>
     <line x1="342" y1="76" x2="560" y2="76" stroke="{faint_ink}"/>
     <g font-size="17">
-    <text x="20" y="114">A hungry bear wants to lift one of the lettered hive boxes off this stack.</text>
+    <text x="20" y="114">A hungry bear wants to lift one of the hive boxes A to {choice_letter(choices - 1)} off this stack.</text>
     <text x="20" y="138" font-weight="bold">Which one can it take without toppling the rest?</text>
     </g>
     <g font-size="13.5" fill="{faint_ink}">
@@ -40,13 +42,15 @@ fn heading(name: Str) -> Html {
 }
 
 fn stack_picture(stack: Stack) -> Html {
+  choices = stack.uncovered_boxes()
   var parts = List<Html>()
-  for piece in stack.pieces {
-    parts.push(picture.body(piece, picture.paint_of(piece)))
+  for at, piece in stack.pieces {
+    parts.push(picture.body(piece, picture.paint_of(piece), has_hand_hold: choices.has(at)))
     parts.push(label(piece))
+    if not choices.has(at) { parts.push(support_name(piece, piece_name(stack, at))) }
   }
 
-  for place, box in stack.uncovered_boxes() {
+  for place, box in choices {
     parts.push(picture.letter_tag(stack.pieces[box], choice_letter(place)))
   }
 
@@ -58,8 +62,8 @@ fn label(piece: Piece) -> Html {
   y = y_of(piece.bottom)
   match piece.kind {
     :box => """
-      <text class="weight" x="{x}" y="{y - 23}" font-size="17" font-weight="bold">{piece.weight} kg</text>
-      <text class="position" x="{x}" y="{y - 8}" font-size="13">at {piece.center}</text>
+      <text class="weight" x="{x}" y="{y - 20}" font-size="17" font-weight="bold">{piece.weight} kg</text>
+      <text class="position" x="{x}" y="{y - 5}" font-size="13">at {piece.center}</text>
 
       """
     :plank => """
@@ -68,6 +72,20 @@ fn label(piece: Piece) -> Html {
 
       """
   }
+}
+
+// It's in light italics, so that it can't be taken for a choice. A box's name takes the place of
+// its hand hold, and a plank's is at its left end.
+fn support_name(piece: Piece, name: Str) -> Html {
+  (x, drop) = match piece.kind {
+    :box => (x_of(piece.center), 14)
+    :plank => (x_of(piece.left()) + 14, 13)
+  }
+
+  """
+    <text class="name" x="{x}" y="{y_of(piece.top()) + drop}" font-size="15" font-style="italic">{name}</text>
+
+    """
 }
 
 fn answer_area(choices: Int) -> Html {

@@ -1,5 +1,5 @@
 import ./levels { Level, make_puzzle }
-import ./samples { built, seesaw }
+import ./samples { built, seesaw, two_planks }
 
 test "the sheet shows every weight and position, and a letter for each choice" {
   svg = draw(seesaw(8, 9, 3), "1 (easy)")
@@ -10,6 +10,13 @@ test "the sheet shows every weight and position, and a letter for each choice" {
   expect svg.count(">at 6<") == 2
   expect svg.count(`class="choice"`) == 3
   expect svg.count(`class="ruler"`) == 13
+}
+
+test "the sheet names each support once, and offers only the capitals as choices" {
+  svg = draw(two_planks(12, 4, 1), "1 (easy)")
+  expect svg.count(`class="name"`) == 4
+  for name in ["p", "q", "r", "s"] { expect svg.count("font-style=\"italic\">{name}<") == 1 }
+  expect svg.contains("one of the hive boxes A to C off")
 }
 
 fn with_weights_hidden(stack: Stack) -> Text {

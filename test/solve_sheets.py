@@ -278,6 +278,28 @@ def check_legible(panel):
                 assert not overlaps(tip, cover), f"a {other.get('class')} hides a balance point"
 
 
+def is_well_inside(letter, piece):
+    """Returns whether a letter is clear of the line around its piece, which is 1.5 units thick."""
+    x, y, width, height = piece.outline
+    inner = (x + 1.5, y + 1.5, width - 3, height - 3)
+    return all(is_inside((*corner, 0, 0), inner) for corner in corners_of(letter))
+
+
+def check_names(sheet, lettered):
+    """Checks that the sheet names the supports as the key does, with 4 units to spare around each figure."""
+    names = find(sheet, "name")
+    assert sorted(name.text for name in names) == sorted(letter for letter, p in lettered.items() if p.above)
+    for name in names:
+        assert name.text.islower() and is_well_inside(name, lettered[name.text])
+
+    for label in find(sheet, "weight", "position"):
+        x, y, size = (float(label.get(name)) for name in ("x", "y", "font-size"))
+        width = 0.56 * size * len(label.text)
+        left = x - width * {"start": 0, None: 0.5, "end": 1}[label.get("text-anchor")]
+        room = rectangle(left - 4, y - 0.73 * size - 4, width + 8, 0.94 * size + 8)
+        assert not any(overlaps(room, corners_of(name)) for name in names), f"a name crowds {label.text}"
+
+
 def check_table(key, named, cases):
     """Reads each cell as a teacher would, by the heading above it and the name at its left."""
     [table] = find(key, "working")
@@ -353,6 +375,7 @@ def check_puzzle(level, sheet, key):
     assert len(panels) == len(cases)
     lettered = read_letters(panels[0], pieces)
     assert choices.items() <= lettered.items(), "the key letters the choices differently"
+    check_names(sheet, lettered)
     named = {f"{p.kind} {letter}": p for letter, p in lettered.items() if p.above}
     for panel, (letter, taken) in zip(panels, cases):
         assert read_letters(panel, pieces) == lettered
