@@ -1,7 +1,7 @@
 // The teacher's page: the starting stack, and what comes of each choice, with the balance points.
 import markup
 import ./balance { Load, Side, carries, load_on }
-import ./names { full_name, piece_name }
+import ./names { case_name, full_name, piece_name, table_cases, table_rows }
 import ./picture { Frame, column_width, faint_ink, ink, x_of, y_of }
 import ./puzzle { Puzzle, Tip, outcome }
 import ./stack { Piece, Stack }
@@ -18,8 +18,7 @@ const panels_height = 730
 // `name` says which puzzle this is, as in "7 (hard)".
 pub fn draw(puzzle: Puzzle, name: Str) -> Text {
   stack = puzzle.stack
-  var cases: List<Size?> = [none]
-  for box in stack.uncovered_boxes() { cases.push(box) }
+  cases = table_cases(stack)
 
   var parts: List<Html> = [heading(name, piece_name(stack, puzzle.answer))]
   height = panels_height / cases.size.ceil_div(2)
@@ -197,15 +196,13 @@ fn working(stack: Stack, cases: [Size?]) -> Html {
 
   var cells = List<Html>(), y = top + 19
   for index, taken in cases {
-    title = if taken is some(box) { "Take {piece_name(stack, box)}" } else { "At the start" }
+    title = case_name(stack, taken)
     cells.push(
       "<text x='{first_x + index * case_width}' y='{y}' font-weight='bold'>{title}</text>\n"
     )
   }
 
-  choices = stack.uncovered_boxes()
-  for at in reverse 0..stack.pieces.size {
-    if choices.has(at) { continue }
+  for at in table_rows(stack) {
     y += 17
     Load { left, right, .. } = load_on(stack, at, none)
     cells.push("""

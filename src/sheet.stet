@@ -1,7 +1,7 @@
 // The student's page. It's drawn from the stack alone, and isn't told the answer.
 import markup
 import ./balance
-import ./names { choice_letter, piece_name }
+import ./names { case_name, choice_letter, full_name, piece_name, table_cases, table_rows }
 import ./picture { Frame, faint_ink, ink, x_of, y_of }
 import ./stack { Piece, Stack }
 
@@ -18,6 +18,7 @@ pub fn draw(stack: Stack, name: Str) -> Text {
     heading(name, choices),
     stack_picture(stack),
     answer_area(choices),
+    blank_table(stack),
   ])
 }
 
@@ -93,19 +94,65 @@ fn answer_area(choices: Int) -> Html {
   for place in 0..choices {
     x = 230 + 54 * place
     parts.push("""
-      <circle cx="{x}" cy="706" r="17" fill="none" stroke="{ink}" stroke-width="1.5"/>
-      <text x="{x}" y="712" font-size="18" text-anchor="middle">{choice_letter(place)}</text>
+      <circle cx="{x}" cy="694" r="17" fill="none" stroke="{ink}" stroke-width="1.5"/>
+      <text x="{x}" y="700" font-size="18" text-anchor="middle">{choice_letter(place)}</text>
 
       """)
   }
 
-  for y in 800..picture.page_height by 28 {
-    parts.push("<line x1='20' y1='{y}' x2='740' y2='{y}' stroke='#d8e2ea'/>\n")
+  """
+    <text x="20" y="700" font-size="17" font-weight="bold">The bear can take box</text>
+    <text x="20" y="733" font-size="13.5" fill="{faint_ink}">Show your work. Balance point = (sum of weight × position) ÷ (sum of weights)</text>
+    {parts}
+    """
+}
+
+// The table has room for its headings and nine rows of 26 units. That's 6.5 mm, so a row is still 6
+// mm high if a browser shrinks the page to fit wide margins. Fewer rows share the same room.
+const table_top = 744
+const headings_height = 26
+const rows_height = 9 * 26
+const tallest_row = 60
+
+fn blank_table(stack: Stack) -> Html {
+  cases = table_cases(stack)
+  name_width = 60
+  edges_width = 72
+  case_width = (picture.page_width - 40 - name_width - edges_width) / cases.size
+  var columns: List<(Text, Int)> = [("", name_width), ("Edges", edges_width)]
+  for taken in cases { columns.push((case_name(stack, taken), case_width)) }
+
+  supports = table_rows(stack)
+  row_height = min(rows_height / supports.size, tallest_row)
+  var rows: List<(Text, Int)> = [("", headings_height)]
+  for at in supports { rows.push((full_name(stack, at), row_height)) }
+
+  var cells = List<Html>(), y = table_top
+  for row, (row_name, height) in rows {
+    var x = 20
+    for column, (column_name, width) in columns {
+      name = if row == 0 { column_name } else if column == 0 { row_name } else { "" }
+      cells.push(cell(Frame { x, y, width, height }, name))
+      x += width
+    }
+
+    y += height
   }
 
   """
-    <text x="20" y="712" font-size="17" font-weight="bold">The bear can take box</text>
-    <text x="20" y="764" font-size="13.5" fill="{faint_ink}">Show your work. Balance point = (sum of weight × position) ÷ (sum of weights)</text>
-    {parts}
+    <g class="working" font-size="13" font-weight="bold" text-anchor="middle">
+    {cells}</g>
+
     """
+}
+
+fn cell(frame: Frame, name: Str) -> Html {
+  Frame { x, y, width, height } = frame
+  border: Html = """
+    <rect x="{x}" y="{y}" width="{width}" height="{height}" fill="none" stroke="#a9bccb"/>
+
+    """
+  if name.is_empty() { return border }
+
+  "{border}<text x='{x + width / 2}' y='{y + height / 2 + 4}'>{name}</text>\n"
 }

@@ -19,6 +19,13 @@ test "the sheet names each support once, and offers only the capitals as choices
   expect svg.contains("one of the hive boxes A to C off")
 }
 
+test "the table names its rows and columns, and is otherwise blank" {
+  (_, some(working)) = draw(seesaw(8, 9, 3), "1 (easy)").cut_text(`class="working"`) else never
+  texts = working.lines().filter_map(line => (try line.strip_suffix("</text>")).cut('>').1)
+  expect texts.join(", ") == "Edges, At the start, Take A, Take B, Take C, plank q, box p"
+  expect working.count("<rect") == 3 * 6
+}
+
 fn with_weights_hidden(stack: Stack) -> Text {
   var svg = draw(stack, "1 (easy)")
   for piece in stack.pieces { svg = svg.replace(">{piece.weight} kg<", ">? kg<") }

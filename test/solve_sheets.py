@@ -322,6 +322,29 @@ def check_table(key, named, cases):
             assert (cell.get("font-weight") == "bold") == bool(piece.tips(taken))
 
 
+def check_blank_table(sheet, key):
+    """Checks that the sheet's table is the key's with only the names left in, and has room to write."""
+    [blank], [filled] = find(sheet, "working"), find(key, "working")
+    cells = [outline(cell) for cell in blank.findall("{*}rect")]
+    texts = [(text.text, (number(text, "x"), number(text, "y"), 0, 0)) for text in blank.findall("{*}text")]
+    written = [
+        [[text for text, point in texts if is_inside(point, cell)] for cell in sorted(cells) if cell[1] == top]
+        for top in sorted({cell[1] for cell in cells})
+    ]
+
+    in_order = sorted(filled.findall("{*}text"), key=lambda text: (number(text, "y"), number(text, "x")))
+    columns = [text.text for text in in_order if text.get("y") == in_order[0].get("y")]
+    rows = [text.text for text in in_order if text.get("class") == "support"]
+    assert written[0] == [[]] + [[name] for name in columns]
+    assert written[1:] == [[[name]] + [[]] * len(columns) for name in rows]
+    assert len(texts) == len(columns) + len(rows)
+
+    mm_per_unit = Fraction(sheet.get("height").removesuffix("mm")) / view_of(sheet)[3]
+    for cell in cells:
+        assert cell[3] * mm_per_unit >= 6, "a row is too low to write in"
+        assert is_inside(cell, view_of(sheet)) and is_apart(cell, outline(sheet.find("{*}svg")))
+
+
 def is_inside(inner, outer):
     (x, y, width, height), (outer_x, outer_y, outer_width, outer_height) = inner, outer
     return outer_x <= x <= outer_x + outer_width - width and outer_y <= y <= outer_y + outer_height - height
@@ -382,6 +405,7 @@ def check_puzzle(level, sheet, key):
         check_panel(panel, read_legend(key), pieces, named, letter, taken)
         check_legible(panel)
     check_table(key, named, cases)
+    check_blank_table(sheet, key)
     return answer
 
 
