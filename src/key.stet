@@ -147,17 +147,19 @@ fn marked_stack(stack: Stack, taken: Size?, tip: Tip?) -> List<Html> {
 }
 
 // A box's name fits between the triangles at its top and its foot. A plank's is over the middle of
-// its support, since the marks of a load that tips are at an edge or beyond it.
+// its support, since the marks of a load that tips are at an edge or beyond it. A letter with a
+// tail is raised, to keep it inside the plank.
 fn named_piece(stack: Stack, at: Size, paint: Str) -> Html {
   piece = stack.pieces[at]
+  name = piece_name(stack, at)
   Load { left, right, .. } = load_on(stack, at, none)
   (x, rise, size) = match piece.kind {
     :box => (x_of(piece.center), 21, 24)
-    :plank => ((x_of(left) + x_of(right)) / 2, 5, 19)
+    :plank => ((x_of(left) + x_of(right)) / 2, if name is "p" | "q" { 6 } else { 4 }, 17)
   }
 
   """
-    {picture.body(piece, paint)}<text x='{x}' y='{y_of(piece.bottom) - rise}' font-size='{size}' font-weight='bold'>{piece_name(stack, at)}</text>
+    {picture.body(piece, paint)}<text x='{x}' y='{y_of(piece.bottom) - rise}' font-size='{size}' font-weight='bold'>{name}</text>
 
     """
 }

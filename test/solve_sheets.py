@@ -140,6 +140,7 @@ def read_letters(panel, pieces):
             x, height = position_of(number(label, "x")), -number(label, "y")
             [piece] = [p for p in pieces if p.left < x < p.right and p.bottom < height < p.top]
             assert x == (piece.center if piece.kind == "box" else sum(piece.edges) / 2)
+            assert is_well_inside(label, piece), f"the letter {label.text} is on its piece's outline"
             lettered[label.text] = piece
     assert set(lettered.values()) == set(pieces)
     return lettered
