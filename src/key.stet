@@ -8,6 +8,7 @@ import ./stack { Piece, Stack }
 
 const safe_color = "#14713d"
 const tip_color = "#c21f1f"
+const stretch_color = "#1f6fe0"
 const tipping_paint = "#f9c9c2"
 const resting_paint = "#f6efe0"
 
@@ -37,9 +38,10 @@ fn heading(name: Str, answer: Str) -> Html {
     <text x="20" y="44" font-size="26" font-weight="bold">The bear can take box <tspan class="answer" fill="{safe_color}">{answer}</tspan></text>
     <text x="20" y="68" font-size="14" fill="{faint_ink}">Which Box Can Go? Key to puzzle {name}</text>
     <g font-size="12">
-    <path d="M540 22l-5 10h10z" fill="{safe_color}"/><text x="554" y="32">a balance point that's supported</text>
-    <path d="M540 40l-5 10h10z" fill="{tipping_paint}" stroke="{tip_color}" stroke-width="1.5"/><text x="554" y="50">one that's past an edge</text>
-    <circle cx="540" cy="64" r="4" fill="{tip_color}"/><text x="554" y="68">the edge that the load tips over</text>
+    <path d="M540 15l-5 10h10z" fill="{safe_color}"/><text x="554" y="25">a balance point that's supported</text>
+    <path d="M540 31l-5 10h10z" fill="{tipping_paint}" stroke="{tip_color}" stroke-width="1.5"/><text x="554" y="41">one that's past an edge</text>
+    <circle cx="540" cy="53" r="4" fill="{tip_color}"/><text x="554" y="57">the edge that the load tips over</text>
+    <rect x="532" y="67" width="16" height="4" fill="{stretch_color}"/><text x="554" y="73">where a piece touches its support</text>
     </g>
 
     """
@@ -126,7 +128,9 @@ fn marked_stack(stack: Stack, taken: Size?, tip: Tip?) -> List<Html> {
 
     // A choice carries nothing, so it balances at its own center. The tipping load is marked below.
     if not choices.has(at) and tip?.load.piece != at {
-      layer.push(pointer(piece, load_on(stack, at, taken)))
+      load = load_on(stack, at, taken)
+      layer.push(stretch(piece, load))
+      layer.push(pointer(piece, load))
     }
   }
 
@@ -137,7 +141,7 @@ fn marked_stack(stack: Stack, taken: Size?, tip: Tip?) -> List<Html> {
   degrees = if side == :left { -4 } else { 4 }
   resting.push("""
     <g class="tipping" transform="rotate({degrees} {x} {y})">{tipping}</g>
-    <circle class="pivot" cx="{x}" cy="{y}" r="6" fill="{tip_color}"/>
+    {stretch(piece, load)}<circle class="pivot" cx="{x}" cy="{y}" r="6" fill="{tip_color}"/>
 
     """)
 
@@ -169,6 +173,17 @@ fn gap_left_by(stack: Stack, box: Size) -> Html {
   """
     <rect x="{x}" y="{y}" width="{width}" height="{height}" fill="none" stroke="{faint_ink}" stroke-width="1.5" stroke-dasharray="5 5"/>
     <text x="{x + width / 2}" y="{y + 33}" font-size="24" fill="{faint_ink}" opacity="0.6">{piece_name(stack, box)}</text>
+
+    """
+}
+
+// A bar along the stretch where the piece touches its support. A plank's is under that line and a
+// box's is over it, since there's no room for one inside a plank.
+fn stretch(piece: Piece, load: Load) -> Html {
+  thickness = 5
+  y = y_of(piece.bottom) - if piece.kind == :plank { 0 } else { thickness }
+  """
+    <rect class="stretch" x="{x_of(load.left)}" y="{y}" width="{x_of(load.right) - x_of(load.left)}" height="{thickness}" fill="{stretch_color}"/>
 
     """
 }

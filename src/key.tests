@@ -31,6 +31,13 @@ test "each panel marks the balance point of every support, and a wrong choice's 
   expect svg.contains("rotate(-4 140 -54)")
 }
 
+test "each panel marks where the plank touches its box, and where that touches the ground" {
+  svg = key_to(seesaw(2, 1, 3))
+  expect svg.count(`class="stretch"`) == 8
+  expect svg.count(`class="stretch" x="140" y="-54" width="56"`) == 4
+  expect svg.count(`class="stretch" x="140" y="-5" width="56"`) == 4
+}
+
 // Returns the number between `before`, which ends with a quote, and the quote that matches it.
 fn number_after(svg: Str, before: Str) -> Int {
   (_, some(rest)) = svg.cut_text(before) else panic("the key has no such attribute")

@@ -162,6 +162,18 @@ def check_drawn(group, pieces):
     assert sorted(drawn) == sorted((p.kind, p.outline) for p in pieces)
 
 
+def check_stretches(group, position_of, color, pieces):
+    """Checks that a bar runs along the foot of each of these pieces, just where it touches its support."""
+    marked = []
+    for bar in find(group, "stretch"):
+        x, y, width, height = outline(bar)
+        edges = (position_of(x), position_of(x + width))
+        [piece] = [p for p in pieces if p.edges == edges and -p.bottom in (y, y + height)]
+        assert bar.get("fill") == color
+        marked.append(piece)
+    assert len(marked) == len(set(marked)) == len(pieces)
+
+
 def check_panel(panel, legend, pieces, named, letter, taken):
     position_of = read_ruler(panel)
     [verdict], [reason] = find(panel, "verdict"), find(panel, "reason")
@@ -169,6 +181,9 @@ def check_panel(panel, legend, pieces, named, letter, taken):
     check_drawn(panel, [p for p in pieces if p is not taken])
     gaps = [outline(shape) for shape in panel.iterfind(".//{*}rect[@stroke-dasharray]")]
     assert gaps == ([taken.outline] if taken else [])
+
+    stretch_fill = legend["where a piece touches its support"]
+    check_stretches(panel, position_of, stretch_fill, named.values())
 
     held_fill, off_fill = legend["a balance point that's supported"], legend["one that's past an edge"]
     assert held_fill != off_fill
@@ -206,11 +221,12 @@ def check_panel(panel, legend, pieces, named, letter, taken):
     assert degrees < 0 if side == "left" else degrees > 0
     assert (position_of(x), -y) == (edge, piece.bottom)
     check_drawn(tilted, piece.load(taken))
+    check_stretches(tilted, position_of, stretch_fill, [p for p in piece.load(taken)[1:] if p.above])
 
 
 def corners_of(element):
     """Returns the convex polygon that a piece, a letter or a mark takes up, or none for anything else."""
-    if element.get("class") in ("box", "plank"):
+    if element.get("class") in ("box", "plank", "stretch"):
         return rectangle(*map(float, outline(element)))
     if element.get("class") == "pivot":
         x, y, radius = (float(element.get(name)) for name in ("cx", "cy", "r"))
@@ -267,7 +283,7 @@ def check_legible(panel):
     for letter, room in shapes:
         if letter.tag.endswith("text"):
             for other, corners in shapes:
-                if other.get("class") in ("balance", "pivot"):
+                if other.get("class") in ("balance", "pivot", "stretch"):
                     assert not overlaps(room, corners), f"a {other.get('class')} mark is on the letter {letter.text}"
 
     for order, (mark, corners) in enumerate(shapes):
