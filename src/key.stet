@@ -14,7 +14,10 @@ const resting_paint = "#f6efe0"
 
 const panel_width = 354
 const panels_top = 84
-const panels_height = 730
+const most_panels_height = 730
+const panel_gap = 8
+const scene_width = panel_width - 8
+const captions_height = 46
 
 // `name` says which puzzle this is, as in "7 (hard)".
 pub fn draw(puzzle: Puzzle, name: Str) -> Text {
@@ -22,15 +25,22 @@ pub fn draw(puzzle: Puzzle, name: Str) -> Text {
   cases = table_cases(stack)
 
   var parts: List<Html> = [heading(name, piece_name(stack, puzzle.answer))]
-  height = panels_height / cases.size.ceil_div(2)
+  panel_rows = cases.size.ceil_div(2)
+  height = min(full_panel_height(stack) + panel_gap, most_panels_height / panel_rows)
   for index, taken in cases {
     x = 20 + (index % 2) * (panel_width + 12)
     y = panels_top + (index / 2) * height
-    parts.push(panel(stack, taken, Frame { x, y, width: panel_width, height: height - 8 }))
+    parts.push(panel(stack, taken, Frame { x, y, width: panel_width, height: height - panel_gap }))
   }
 
-  parts.push(working(stack, cases))
+  parts.push(working(stack, cases, panels_top + panel_rows * height))
   picture.page("Which Box Can Go? Key to puzzle {name}", parts)
+}
+
+// At this height a picture is as wide as its panel, so any more would be left empty.
+fn full_panel_height(stack: Stack) -> Int {
+  view = picture.view_of(stack)
+  captions_height + (view.height * scene_width).ceil_div(view.width)
 }
 
 fn heading(name: Str, answer: Str) -> Html {
@@ -59,8 +69,8 @@ fn panel(stack: Stack, taken: Size?, frame: Frame) -> Html {
   inside = Frame {
     x: frame.x + 4,
     y: frame.y + 44,
-    width: frame.width - 8,
-    height: frame.height - 46,
+    width: scene_width,
+    height: frame.height - captions_height,
   }
 
   """
@@ -205,44 +215,89 @@ fn pointer(piece: Piece, load: Load) -> Html {
     """
 }
 
-// A table with a column for each panel, and a row for each support, above the one that it rests on.
-fn working(stack: Stack, cases: [Size?]) -> Html {
-  top = panels_top + panels_height + 10
-  first_x = 132
-  case_width = (picture.page_width - 20 - first_x) / cases.size
+// The size of the table's type, and whether each division has its result on a second line.
+data TableStyle { size: Int, is_wrapped: Bool }
 
-  var cells = List<Html>(), y = top + 19
-  for index, taken in cases {
-    title = case_name(stack, taken)
-    cells.push(
-      "<text x='{first_x + index * case_width}' y='{y}' font-weight='bold'>{title}</text>\n"
-    )
+const table_width = picture.page_width - 40
+const table_bottom = picture.page_height - 6
+
+// The table is measured in hundredths of its type's size, from the widths of Helvetica Bold.
+fn TableStyle.length(self, hundredths: Int) -> Int { @size * hundredths / 100 }
+fn TableStyle.headings_height(self) -> Int { @length(155) }
+
+fn TableStyle.row_height(self) -> Int {
+  @length(if @is_wrapped { 275 } else { 155 })
+}
+
+fn TableStyle.label_width(self) -> Int { @length(440) }  // This holds "plank w" or "10 to 12".
+
+// `digits` counts those of a division's two sums. A wrapped one is narrower than "At the start".
+fn TableStyle.case_width(self, digits: Int) -> Int {
+  @length(if @is_wrapped { 600 } else { 548 + 56 * digits })
+}
+
+// Returns the largest type in which the table is no wider than the page, and no taller than
+// `height`.
+fn largest_style(rows: Int, cases: Int, digits: Int, height: Int) -> TableStyle {
+  for size in reverse 11..=24 {
+    for is_wrapped in [false, true] {
+      style = TableStyle { size, is_wrapped }
+      if 2 * style.label_width() + cases * style.case_width(digits) <= table_width
+          and style.headings_height() + rows * style.row_height() <= height {
+        return style
+      }
+    }
   }
 
-  for at in table_rows(stack) {
-    y += 17
+  panic("the panels leave room for the largest table in the smallest type")
+}
+
+// A table with a column for each panel, and a row for each support. It has the page from `top`
+// down.
+fn working(stack: Stack, cases: [Size?], top: Int) -> Html {
+  rows = table_rows(stack)
+  table_top = top + 17
+  whole = load_on(stack, 0, none)  // No load has larger sums.
+  digits = "{whole.moment}{whole.weight}".size
+  style = largest_style(rows.size, cases.size, digits, table_bottom - table_top)
+
+  edges_x = 20 + style.label_width()
+  first_x = edges_x + style.label_width()
+  case_width = (table_width - 2 * style.label_width()) / cases.size
+  baseline = style.length(112)
+
+  var cells = List<Html>()
+  for index, taken in cases {
+    x = first_x + index * case_width
+    title = case_name(stack, taken)
+    cells.push("<text x='{x}' y='{table_top + baseline}' font-weight='bold'>{title}</text>\n")
+  }
+
+  for row, at in rows {
+    row_top = table_top + style.headings_height() + row * style.row_height()
+    y = row_top + baseline
     Load { left, right, .. } = load_on(stack, at, none)
     cells.push("""
-      <line x1="20" y1="{y - 12}" x2="740" y2="{y - 12}" stroke="#d8e2ea"/>
+      <line x1="20" y1="{row_top}" x2="740" y2="{row_top}" stroke="#d8e2ea"/>
       <text class="support" x="20" y="{y}" font-weight="bold">{full_name(stack, at)}</text>
-      <text class="edges" x="72" y="{y}">{left} to {right}</text>
+      <text class="edges" x="{edges_x}" y="{y}">{left} to {right}</text>
 
       """)
     for index, taken in cases {
-      cells.push(division(load_on(stack, at, taken), first_x + index * case_width, y))
+      cells.push(division(load_on(stack, at, taken), first_x + index * case_width, y, style))
     }
   }
 
   """
-    <text x="20" y="{top}" font-size="12" fill="{faint_ink}">The balance point of each piece with all that it carries: (sum of weight × position) ÷ (sum of weights), to two places.</text>
-    <g class="working" font-size="11">
-    <text x="72" y="{top + 19}" font-weight="bold">Edges</text>
+    <text x="20" y="{top + 10}" font-size="12" fill="{faint_ink}">The balance point of each piece with all that it carries: (sum of weight × position) ÷ (sum of weights), to two places.</text>
+    <g class="working" font-size="{style.size}">
+    <text x="{edges_x}" y="{table_top + baseline}" font-weight="bold">Edges</text>
     {cells}</g>
 
     """
 }
 
-fn division(load: Load, x: Int, y: Int) -> Html {
+fn division(load: Load, x: Int, y: Int, style: TableStyle) -> Html {
   sign = if load.moment * 100 % load.weight == 0 { "=" } else { "≈" }
   (color, font_weight) = if load.verdict() == :holds {
     (ink, "normal")
@@ -250,8 +305,15 @@ fn division(load: Load, x: Int, y: Int) -> Html {
     (tip_color, "bold")
   }
 
+  quotient = "{sign} {balance_point(load)}"
+  ending: Html = if style.is_wrapped {
+    "<tspan x='{x}' dy='{style.length(120)}'>{quotient}</tspan>"
+  } else {
+    "{quotient}"
+  }
+
   """
-    <text class="division" x="{x}" y="{y}" fill="{color}" font-weight="{font_weight}">{load.moment} ÷ {load.weight} {sign} {balance_point(load)}</text>
+    <text class="division" x="{x}" y="{y}" fill="{color}" font-weight="{font_weight}">{load.moment} ÷ {load.weight} {ending}</text>
 
     """
 }

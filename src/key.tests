@@ -78,8 +78,14 @@ test "a balance point is rounded to the nearest hundredth" {
   expect shown(1999, 200) == "10.00" and shown(1, 20) == "0.05" and shown(-1, 2) == "-0.50"
 }
 
+// Takes out the tags that put a division's result on a second line.
+fn on_one_line(svg: Str) -> Text {
+  (before, some(rest)) = svg.cut_text("<tspan") else return svg.replace("</tspan>", "")
+  on_one_line(before + (rest.cut('>').1 else never))
+}
+
 test "the table works out every support's balance point, and stresses those that are off" {
-  svg = key_to(seesaw(2, 1, 3))
+  svg = on_one_line(key_to(seesaw(2, 1, 3)))
   expect svg.count(`class="division"`) == 8
   expect svg.count(">5 to 7<") == 2
   for cell in ["53 ÷ 8 ≈ 6.63", "83 ÷ 13 ≈ 6.38", "46 ÷ 7 ≈ 6.57", "53 ÷ 10 = 5.30"] {
@@ -89,4 +95,16 @@ test "the table works out every support's balance point, and stresses those that
   for cell in ["49 ÷ 6 ≈ 8.17", "79 ÷ 11 ≈ 7.18", "23 ÷ 5 = 4.60"] {
     expect svg.contains("font-weight=\"bold\">{cell}<")
   }
+}
+
+test "a low stack has short panels, and its table has large type" {
+  svg = draw(make_puzzle(:easy, 1), "1 (easy)")
+  expect svg.count(`width="354" height="226"`) == 4
+  expect svg.contains(`class="working" font-size="22"`)
+}
+
+// Eleven boxes and three planks weigh at most 111 kg, and none is past 25, so that's seven digits.
+test "the largest table fits under the tallest panels" {
+  height = table_bottom - (panels_top + most_panels_height + 17)
+  expect largest_style(9, 6, 7, height) == TableStyle { size: 11, is_wrapped: false }
 }

@@ -15,13 +15,31 @@ pub data Frame { x: Int, y: Int, width: Int, height: Int }
 pub fn x_of(column: Int) -> Int { column * column_width }
 pub fn y_of(row: Int) -> Int { -row * row_height }
 
-// Puts `content` on a grid that's just large enough for the stack, and fits that in the frame.
-pub fn scene(stack: Stack, frame: Frame, content: [Html]) -> Html {
+// Returns the columns and rows of a grid that's just large enough for the stack.
+fn grid_size(stack: Stack) -> (Int, Int) {
   columns = (stack.pieces.map(piece => piece.right()).max() else never) + 1
   rows = (stack.pieces.map(piece => piece.top()).max() else never) + 3
+  (columns, rows)
+}
+
+// All that a scene shows, in the picture's own units.
+pub fn view_of(stack: Stack) -> Frame {
+  (columns, rows) = grid_size(stack)
   margin = 16
   ruler_height = 40
-  view = "{-margin} {y_of(rows)} {x_of(columns) + 2 * margin} {ruler_height - y_of(rows)}"
+  Frame {
+    x: -margin,
+    y: y_of(rows),
+    width: x_of(columns) + 2 * margin,
+    height: ruler_height - y_of(rows),
+  }
+}
+
+// Puts `content` on the stack's grid, and fits that in the frame.
+pub fn scene(stack: Stack, frame: Frame, content: [Html]) -> Html {
+  (columns, rows) = grid_size(stack)
+  Frame { x, y, width, height } = view_of(stack)
+  view = "{x} {y} {width} {height}"
   """
     <svg x="{frame.x}" y="{frame.y}" width="{frame.width}" height="{frame.height}" viewBox="{view}" preserveAspectRatio="xMidYMax meet" overflow="visible" text-anchor="middle">
     {grid(columns, rows)}{Html.join(content)}</svg>

@@ -335,8 +335,34 @@ def check_table(key, named, cases):
         for heading, taken in headings.items():
             cell, point = cells[column[heading], row[name]], piece.balance_point(taken)
             sign = "=" if Fraction(two_places(point)) == point else "≈"
-            assert cell.text == "%s ÷ %s %s %s" % (*piece.sums(taken), sign, two_places(point))
+            assert "".join(cell.itertext()) == "%s ÷ %s %s %s" % (*piece.sums(taken), sign, two_places(point))
             assert (cell.get("font-weight") == "bold") == bool(piece.tips(taken))
+
+
+def width_of(text):
+    """Returns how wide the table's text can be in Helvetica Bold of size 1."""
+    widths = {" .l": 0.278, "t": 0.333, "r": 0.389, "0123456789aeksx": 0.556, "÷=≈": 0.584, "Tbdghnopqu": 0.611}
+    return sum(next((width for chars, width in widths.items() if char in chars), 0.778) for char in text)
+
+
+def check_room(key):
+    """Checks that no panel has room to spare above its picture, and that the table fits beneath them."""
+    for picture in key.findall(".//{*}svg"):
+        (*_, width, height), (*_, view_width, view_height) = outline(picture), view_of(picture)
+        assert height < width * view_height / view_width + 1, "a panel is taller than its picture"
+
+    [table] = find(key, "working")
+    size, lines = float(table.get("font-size")), []
+    assert size >= 11
+    for cell in table.findall("{*}text"):
+        for line in cell.iter():
+            baseline = float(cell.get("y")) + float(line.get("dy", 0))
+            lines.append((float(line.get("x")), baseline - 0.8 * size, (width_of(line.text.strip()) + 0.4) * size, 1.1 * size))
+
+    top = max(y + height for _, y, _, height in (outline(panel.find("{*}rect")) for panel in find(key, "panel")))
+    *_, page_width, page_height = view_of(key)
+    assert all(is_inside(line, (20, top + 20, page_width - 40, page_height - top - 20)) for line in lines)
+    assert all(is_apart(a, b) for a, b in itertools.combinations(lines, 2)), "the table's cells run together"
 
 
 def check_blank_table(sheet, key):
@@ -422,6 +448,7 @@ def check_puzzle(level, sheet, key):
         check_panel(panel, read_legend(key), pieces, named, letter, taken)
         check_legible(panel)
     check_table(key, named, cases)
+    check_room(key)
     check_blank_table(sheet, key)
     return answer
 
