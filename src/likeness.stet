@@ -1,0 +1,84 @@
+// Decides whether two stacks would be the same puzzle to a student.
+import ./stack { Piece, Stack }
+
+// Returns whether the stacks are the same, or are each other's left-to-right mirror images. The
+// order in which they list their pieces doesn't matter.
+pub fn is_repeat(a: Stack, b: Stack) -> Bool {
+  claim result == are_alike(a, b)
+
+  // Each has just one piece on the ground, so a mirror could only be halfway between those.
+  span = a.pieces[0].center + b.pieces[0].center
+  prove every other: Int {
+    if is_mirrored_in(a, b, other) { other == span }
+  } by {
+    only_the_first_is_on_the_ground(b)
+  }
+
+  (has_copy(b, a) and has_copy(a, b))
+    or (has_mirror_image(b, a, span) and has_mirror_image(a, b, span))
+}
+
+fn has_copy(stack: Stack, original: Stack) -> Bool {
+  claim result == is_copied_in(original, stack)
+
+  original.pieces.all(piece => has_twin(stack, piece, piece.center))
+}
+
+fn has_mirror_image(stack: Stack, original: Stack, span: Int) -> Bool {
+  claim result == is_mirrored_in(original, stack, span)
+
+  original.pieces.all(piece => has_twin(stack, piece, span - piece.center))
+}
+
+// Returns whether the stack has a piece just like this one, on the same row, with the given center.
+fn has_twin(stack: Stack, piece: Piece, center: Int) -> Bool {
+  stack.pieces.any(twin => {
+    twin.center == center
+      and twin.bottom == piece.bottom
+      and twin.kind == piece.kind
+      and twin.half_width == piece.half_width
+      and twin.weight == piece.weight
+  })
+}
+
+pub spec fn are_alike(a: Stack, b: Stack) -> Bool {
+  (is_copied_in(a, b) and is_copied_in(b, a))
+    or any span: Int { is_mirrored_in(a, b, span) and is_mirrored_in(b, a, span) }
+}
+
+spec fn is_copied_in(a: Stack, b: Stack) -> Bool {
+  every piece in a.pieces {
+    any twin in b.pieces {
+      are_twins(piece, twin) and twin.left() == piece.left() and twin.right() == piece.right()
+    }
+  }
+}
+
+// The mirror stands at half of `span`.
+spec fn is_mirrored_in(a: Stack, b: Stack, span: Int) -> Bool {
+  every piece in a.pieces {
+    any twin in b.pieces {
+      are_twins(piece, twin)
+        and twin.left() == span - piece.right()
+        and twin.right() == span - piece.left()
+    }
+  }
+}
+
+spec fn are_twins(a: Piece, b: Piece) -> Bool {
+  a.kind == b.kind and a.weight == b.weight and a.bottom == b.bottom
+}
+
+proof fn only_the_first_is_on_the_ground(stack: Stack) {
+  claim every at in 1..stack.pieces.size { stack.pieces[at].bottom > 0 } by {
+    is_off_the_ground(stack, at)
+  }
+}
+
+proof fn is_off_the_ground(stack: Stack, at: Int) {
+  require 0 < at < stack.pieces.size
+  decreases at
+  claim stack.pieces[at].bottom > 0
+
+  if stack.pieces[at].support is some(support) and support > 0 { is_off_the_ground(stack, support) }
+}

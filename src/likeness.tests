@@ -1,0 +1,37 @@
+import ./samples { box, built, plank, seesaw }
+
+// The mirror image of `seesaw(right, middle, left)`.
+fn turned_seesaw(left: Int, middle: Int, right: Int) -> Stack {
+  built([
+    box(6, 0, 5, on: none),
+    plank(1, 11, 3, 2, on: 0),
+    box(2, 4, left, on: 1),
+    box(5, 4, middle, on: 1),
+    box(10, 4, right, on: 1),
+  ])
+}
+
+test "a stack repeats itself, however its pieces are listed" {
+  stack = seesaw(2, 1, 3)
+  expect is_repeat(stack, stack)
+  expect is_repeat(stack, built([0, 1, 4, 2, 3].map(at => stack.pieces[at])))
+}
+
+test "a mirror image is a repeat only if the weights are mirrored too" {
+  expect is_repeat(seesaw(2, 1, 3), turned_seesaw(3, 1, 2))
+  expect not is_repeat(seesaw(2, 1, 3), turned_seesaw(2, 1, 3))
+  expect not is_repeat(seesaw(2, 1, 3), seesaw(3, 1, 2))
+}
+
+test "one other weight, place, width or piece makes a new stack" {
+  stack = seesaw(2, 1, 3)
+  var pieces = copy stack.pieces
+  match each(0..4) {
+    0 => pieces[0].weight += 1
+    1 => pieces[3].center -= 1
+    2 => pieces[1].half_width += 1
+    else => pieces.push(box(2, 7, 1, on: 2))
+  }
+
+  expect not is_repeat(stack, built(pieces)) and not is_repeat(built(pieces), stack)
+}
