@@ -70,6 +70,46 @@ pub fn outcome(stack: Stack, taken: Size?) -> Outcome {
   if highest is some(tip) { :topples(tip) } else { :stands }
 }
 
+// Returns every load that's off balance once `box` is taken, highest first.
+pub fn Puzzle.tips_without(self, box: Size) -> List<Tip> {
+  proved require is_uncovered_box(@stack.pieces, box)
+  claim every tip in result { goes_over(@stack, box, tip.load.piece, tip.side) }
+  claim every at in 0..@stack.pieces.size {
+    at == box or is_held(@stack.pieces, at, box) or any tip in result { tip.load.piece == at }
+  }
+
+  claim every later in 1..result.size {
+    @stack.pieces[result[later].load.piece].bottom
+      < @stack.pieces[result[later - 1].load.piece].bottom
+  }
+
+  var tips = List<Tip>()
+  for at in reverse 0..@stack.pieces.size {
+    invariant every tip in tips {
+      tip.load.piece >= at and goes_over(@stack, box, tip.load.piece, tip.side)
+    }
+
+    invariant every upper in at..@stack.pieces.size {
+      upper == box
+        or is_held(@stack.pieces, upper, box)
+        or any tip in tips { tip.load.piece == upper }
+    }
+
+    if at == box { continue }
+    load = load_on(@stack, at, box)
+    :tips(side) = load.verdict() else continue
+    prove every upper in tips {
+      @stack.pieces[at].bottom < @stack.pieces[upper.load.piece].bottom
+    } by {
+      an_earlier_tip_is_lower(@stack, box, at, upper.load.piece)
+    }
+
+    tips.push(Tip { load, side })
+  }
+
+  tips
+}
+
 spec fn is_standing(stack: Stack, taken: Size?) -> Bool {
   every at in 0..stack.pieces.size { taken == at or is_held(stack.pieces, at, taken) }
 }
@@ -90,20 +130,19 @@ spec fn is_only_safe_box(stack: Stack, answer: Int) -> Bool {
   }
 }
 
-// The load does go over on that side, and everything after it in the list is held.
-spec fn is_true_tip(stack: Stack, taken: Size?, tip: Tip) -> Bool {
-  at = tip.load.piece
-  goes_over = match tip.side {
+spec fn goes_over(stack: Stack, taken: Size?, at: Size, side: Side) -> Bool {
+  at < stack.pieces.size and taken != at and match side {
     :left => tips_left(stack.pieces, at, taken)
     :right => tips_right(stack.pieces, at, taken)
   }
+}
 
-  at < stack.pieces.size
-    and taken != at
-    and goes_over
-    and every upper in at + 1..stack.pieces.size {
-      taken == upper or is_held(stack.pieces, upper, taken)
-    }
+// The load does go over on that side, and everything after it in the list is held.
+spec fn is_true_tip(stack: Stack, taken: Size?, tip: Tip) -> Bool {
+  at = tip.load.piece
+  goes_over(stack, taken, at, tip.side) and every upper in at + 1..stack.pieces.size {
+    taken == upper or is_held(stack.pieces, upper, taken)
+  }
 }
 
 spec fn has_true_figures(stack: Stack, taken: Size?, load: Load) -> Bool {
@@ -128,4 +167,16 @@ pub proof fn the_highest_load_tips(stack: Stack, box: Size, tip: Tip, other: Siz
   balance.only_its_carriers_feel_a_removal(stack.pieces, tip.load.piece, box)
   balance.carriers_form_a_chain(stack.pieces, other, tip.load.piece, box)
   balance.a_carrier_is_lower(stack, other, tip.load.piece)
+}
+
+// The same goes for any two loads that the removal puts off balance.
+proof fn an_earlier_tip_is_lower(stack: Stack, box: Size, earlier: Size, later: Size) {
+  require box < stack.pieces.size, earlier < later < stack.pieces.size, is_standing(stack, none)
+  require not is_held(stack.pieces, earlier, box), not is_held(stack.pieces, later, box)
+  claim stack.pieces[earlier].bottom < stack.pieces[later].bottom
+
+  balance.only_its_carriers_feel_a_removal(stack.pieces, earlier, box)
+  balance.only_its_carriers_feel_a_removal(stack.pieces, later, box)
+  balance.carriers_form_a_chain(stack.pieces, earlier, later, box)
+  balance.a_carrier_is_lower(stack, earlier, later)
 }
