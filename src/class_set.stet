@@ -1,6 +1,49 @@
-// What the teacher gets for a class: the marking list.
+// What the teacher gets for a class: a file of sheets, a file of keys, and the marking list.
+import markup
+import ./balance
 import ./dealing { Handout }
+import ./key
+import ./levels { name_of }
 import ./names { piece_name }
+import ./sheet
+
+pub fn sheets(set: [Handout]) -> Text {
+  claim never uses balance.load_on
+
+  document("Sheets", set.map(handout => {
+    sheet.draw(handout.puzzle.stack, name_of(handout.level, handout.number), handout.student)
+  }))
+}
+
+pub fn keys(set: [Handout]) -> Text {
+  document("Keys", set.map(handout => {
+    key.draw(handout.puzzle, name_of(handout.level, handout.number), handout.student)
+  }))
+}
+
+// A page is 190 by 253 mm, and these margins leave at least 194 by 259 on A4 or US Letter. The
+// breaks are only between pages, so there's no blank one at either end.
+fn document(title: Str, pages: [Html]) -> Text {
+  html: Html = """
+    <!doctype html>
+    <html lang="en">
+    <head>
+    <meta charset="utf-8">
+    <title>Which Box Can Go? {title}</title>
+    <style>
+    @page \{ margin: 10mm 8mm }
+    body \{ margin: 0 }
+    body > svg \{ display: block; margin: 0 auto; break-inside: avoid }
+    body > svg + svg \{ break-before: page }
+    </style>
+    </head>
+    <body>
+    {Html.join(pages)}</body>
+    </html>
+
+    """
+  html.into_text()
+}
 
 pub fn marking_list(set: [Handout]) -> Text { set.map(handout => marking_line(handout)).join("") }
 

@@ -7,3 +7,32 @@ test "a line gives every piece that each wrong choice tips, highest first, with 
 
     """
 }
+
+// Returns what's in a file's body, without the lines that name the students, and then those names.
+fn pages_and_students(file: Str) -> (Text, Text) {
+  (_, some(body)) = file.cut_text("<body>\n") else panic("the file has no body")
+  var pages = "", students = List<Text>()
+  for line in body.cut_text("</body>").0.lines() {
+    if line.contains(`class="student"`) {
+      students.push((line.cut('>').1 else never).trim_suffix("</text>"))
+    } else {
+      pages.add("{line}\n")
+    }
+  }
+
+  (pages, students.join(", "))
+}
+
+test "each file has the single pages in dealing order, with only the students added" {
+  set = deal([:easy, :medium], 2, 7)
+  puzzle_names = ["7 (easy)", "7 (medium)", "8 (easy)", "8 (medium)"]
+  var single_sheets = "", single_keys = ""
+  for at, name in puzzle_names {
+    single_sheets.add(sheet.draw(set[at].puzzle.stack, name).xml())
+    single_keys.add(key.draw(set[at].puzzle, name).xml())
+  }
+
+  students: Text = "Student 1, Student 1, Student 2, Student 2"
+  expect pages_and_students(sheets(set)) == (single_sheets, students)
+  expect pages_and_students(keys(set)) == (single_keys, students)
+}

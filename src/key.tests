@@ -2,7 +2,7 @@ import ./levels { make_puzzle }
 import ./samples { seesaw, two_planks }
 
 fn key_to(stack: Stack) -> Text {
-  draw(Puzzle.of(stack) else panic("the sample isn't a puzzle"), "1 (easy)")
+  draw(Puzzle.of(stack) else panic("the sample isn't a puzzle"), "1 (easy)").xml()
 }
 
 test "the key names the answer, and says where each wrong choice tips" {
@@ -45,7 +45,8 @@ fn number_after(svg: Str, before: Str) -> Int {
 }
 
 test "the dot is clear of the name of a plank that tips about its own center" {
-  panel = draw(make_puzzle(:easy, 1), "1 (easy)").split_text(`class="panel"`).get(2) else never
+  panel =
+    draw(make_puzzle(:easy, 1), "1 (easy)").xml().split_text(`class="panel"`).get(2) else never
   expect panel.contains("Take A: plank q tips right")
 
   // The dot reaches 6 units to each side, and so does the letter.
@@ -54,7 +55,8 @@ test "the dot is clear of the name of a plank that tips about its own center" {
 }
 
 test "a balance point that's just past an edge isn't hidden under the dot" {
-  panel = draw(make_puzzle(:easy, 3), "3 (easy)").split_text(`class="panel"`).get(2) else never
+  panel =
+    draw(make_puzzle(:easy, 3), "3 (easy)").xml().split_text(`class="panel"`).get(2) else never
   expect panel.contains("Its load balances at 6.13, right of the edge at 6.")
 
   // The triangle's tip is 3.5 units from the dot's center, so it has to be painted later.
@@ -98,7 +100,7 @@ test "the table works out every support's balance point, and stresses those that
 }
 
 test "a low stack has short panels, and its table has large type" {
-  svg = draw(make_puzzle(:easy, 1), "1 (easy)")
+  svg = draw(make_puzzle(:easy, 1), "1 (easy)").xml()
   expect svg.count(`width="354" height="226"`) == 4
   expect svg.contains(`class="working" font-size="22"`)
 }

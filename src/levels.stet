@@ -20,6 +20,8 @@ const most_supports = 9
 // on.
 const clearance_divisor = 10
 
+pub fn name_of(level: Level, number: Int) -> Text { "{number} ({level.name})" }
+
 // The same level and number always give the same puzzle.
 pub fn make_puzzle(level: Level, number: Int) -> Puzzle uses nothing {
   claim result.stack.uncovered_boxes().size == level.choices

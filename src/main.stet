@@ -2,7 +2,7 @@
 import cli
 import io
 import ./key
-import ./levels { Level, make_puzzle }
+import ./levels { Level, make_puzzle, name_of }
 import ./sheet
 
 type Number = Int where it >= 1
@@ -23,22 +23,20 @@ data Batch {
 Command is cli.Cli
 Batch is cli.Cli { out as "-o --out FOLDER" }
 
-fn name_of(level: Level, number: Number) -> Text { "{number} ({level.name})" }
-
 // The key is saved first, so that a run that's cut short never leaves a sheet without its key.
 fn save_puzzle(folder: Path, level: Level, number: Number) {
   puzzle = make_puzzle(level, number)
   name = name_of(level, number)
-  io.save("{folder}/{level.name}-{number}-key.svg", key.draw(puzzle, name))
-  io.save("{folder}/{level.name}-{number}-sheet.svg", sheet.draw(puzzle.stack, name))
+  io.save("{folder}/{level.name}-{number}-key.svg", key.draw(puzzle, name).xml())
+  io.save("{folder}/{level.name}-{number}-sheet.svg", sheet.draw(puzzle.stack, name).xml())
 }
 
 fn run(command: Command) {
   match command {
     :sheet(level, number) =>
-      io.write_stdout(sheet.draw(make_puzzle(level, number).stack, name_of(level, number)))
+      io.write_stdout(sheet.draw(make_puzzle(level, number).stack, name_of(level, number)).xml())
     :key(level, number) =>
-      io.write_stdout(key.draw(make_puzzle(level, number), name_of(level, number)))
+      io.write_stdout(key.draw(make_puzzle(level, number), name_of(level, number)).xml())
     :save(level, batch) => {
       folder = batch.out.path()
       io.make_folders(folder)

@@ -7,7 +7,7 @@ test "`sheet` prints the puzzle that was asked for" with scenarios {
   with_tool(() => {
     printed = run_command("sheet medium 7")
     expect printed.exit_code == 0 and printed.stderr == ""
-    expect printed.stdout == sheet.draw(make_puzzle(:medium, 7).stack, "7 (medium)")
+    expect printed.stdout == sheet.draw(make_puzzle(:medium, 7).stack, "7 (medium)").xml()
   })
 }
 
@@ -15,7 +15,7 @@ test "`key` prints the key to the same puzzle" with scenarios {
   with_tool(() => {
     printed = run_command("key medium 7")
     expect printed.exit_code == 0 and printed.stderr == ""
-    expect printed.stdout == key.draw(make_puzzle(:medium, 7), "7 (medium)")
+    expect printed.stdout == key.draw(make_puzzle(:medium, 7), "7 (medium)").xml()
   })
 }
 

@@ -132,14 +132,23 @@ pub fn letter_tag(box: Piece, letter: Str) -> Html {
 pub const page_width = 760
 pub const page_height = 1012
 
-// Returns a whole SVG file, of a size that fits both A4 and US Letter paper.
-pub fn page(title: Str, content: [Html]) -> Text {
-  svg: Html = """
+// Returns a whole SVG page, of a size that fits both A4 and US Letter paper. In a class set, the
+// student's number goes to the right of the heading.
+pub fn page(title: Str, student: Int?, content: [Html]) -> Html {
+  student_label: Html = if student is some(number) {
+    """
+      <text class="student" x="510" y="44" font-size="18" font-weight="bold" text-anchor="end">Student {number}</text>
+
+      """
+  } else {
+    ""
+  }
+
+  """
     <svg xmlns="http://www.w3.org/2000/svg" width="190mm" height="253mm" viewBox="0 0 {page_width} {page_height}" font-family="Helvetica, Arial, sans-serif" fill="{ink}">
     <title>{title}</title>
     <rect width="{page_width}" height="{page_height}" fill="white"/>
-    {Html.join(content)}</svg>
+    {student_label}{Html.join(content)}</svg>
 
     """
-  svg.xml()
 }
