@@ -1,11 +1,15 @@
 // The command line of which-box-can-go.
 import cli
 import io
+import ./class_set
+import ./dealing { Handout, OutOfNumbers, deal }
 import ./key
 import ./levels { Level, make_puzzle, name_of }
 import ./sheet
 
 type Number = Int where it >= 1
+type Levels = List<Level> where 1 <= it.size <= 6, "has to be given 1 to 6 times"
+type Students = Int where 1 <= it <= 200
 
 // Makes balance puzzles as SVG pages. LEVEL is easy, medium or hard, and NUMBER is any whole
 // number from 1 up. The same two always give the same puzzle.
@@ -13,6 +17,7 @@ type Command =
   | sheet(level: Level, number: Number)  // print a puzzle's sheet
   | key(level: Level, number: Number)    // print its key
   | save(level: Level, Batch)            // save the sheets and keys of several puzzles
+  | class(level: Levels, Class)          // save a class set to print, and print its marking list
 
 data Batch {
   out: cli.File,      // the folder to save them in
@@ -20,8 +25,15 @@ data Batch {
   count: Number = 1,  // how many puzzles to make
 } where count - 1 <= Int.max_value() - first, "the last puzzle's number would be too large"
 
+data Class {
+  students: Students,  // how many students there are. Each gets a puzzle for each LEVEL
+  out: cli.File,       // the folder to save keys.html and sheets.html in
+  first: Number = 1,   // the number that each level counts up from
+}
+
 Command is cli.Cli
 Batch is cli.Cli { out as "-o --out FOLDER" }
+Class is cli.Cli { out as "-o --out FOLDER" }
 
 // The key is saved first, so that a run that's cut short never leaves a sheet without its key.
 fn save_puzzle(folder: Path, level: Level, number: Number) {
@@ -29,6 +41,17 @@ fn save_puzzle(folder: Path, level: Level, number: Number) {
   name = name_of(level, number)
   io.save("{folder}/{level.name}-{number}-key.svg", key.draw(puzzle, name).xml())
   io.save("{folder}/{level.name}-{number}-sheet.svg", sheet.draw(puzzle.stack, name).xml())
+}
+
+fn save_class_set(folder: Path, set: [Handout]) {
+  keys = class_set.keys(set)
+  sheets = class_set.sheets(set)
+  io.make_folders(folder)
+
+  // Without this, two runs at once could leave the keys of one beside the sheets of the other.
+  _lock = io.lock(folder)
+  io.save("{folder}/keys.html", keys)
+  io.save("{folder}/sheets.html", sheets)
 }
 
 fn run(command: Command) {
@@ -42,12 +65,23 @@ fn run(command: Command) {
       io.make_folders(folder)
       for done in 0..batch.count { save_puzzle(folder, level, batch.first + done) }
     }
+    :class(levels, class) => {
+      set = deal(levels, class.students, class.first)
+      save_class_set(class.out.path(), set)
+      io.write_stdout(class_set.marking_list(set))
+    }
   }
 }
 
 fn main() -> u8 {
   command = cli.read<Command>("which-box-can-go") catch e { return cli.report(e) }
-  run(command) catch e { return io.report(1, "which-box-can-go: {e}") }
+  run(command) catch e {
+    return match e {
+      OutOfNumbers(_) =>
+        cli.report(cli.invalid("which-box-can-go", "the last puzzle's number would be too large"))
+      io.Error(error) => io.report(1, "which-box-can-go: {error}")
+    }
+  }
 
   0
 }

@@ -93,3 +93,126 @@ test "`save` replaces old pages of the same names" with scenarios {
 test "two runs can save to one folder at once" with scenarios {
   with_tool(() => check_concurrent("save easy -o class", "save easy -o class --count 2"))
 }
+
+fn expect_list(arguments: Str, list: Str) {
+  expect run_command(arguments) == CommandResult { stdout: "{list}\n" }
+}
+
+test "`class` prints a line for each puzzle, in dealing order" with scenarios {
+  with_tool(() => {
+    expect_list(
+      "class easy medium hard --students 2 --out set",
+      """
+        student 1, easy 1: take C; A tips q right, p right; B tips q left, p left
+        student 1, medium 1: take B; A tips t right, s right, r right, q right; C tips q left; D tips r left, q left, p left
+        student 1, hard 1: take C; A tips q right, p right; B tips s left; D tips u left, t left; E tips q left, p left
+        student 2, easy 2: take A; B tips r left; C tips r left
+        student 2, medium 2: take C; A tips q right, p right; B tips s left, r left; D tips q left
+        student 2, hard 2: take A; B tips v right, u right, t right; C tips v left; D tips x right, w right, r left, q left, p left; E tips r left, q left, p left
+        """,
+    )
+  })
+}
+
+test "a class's levels may repeat, and each counts up from --first" with scenarios {
+  with_tool(() => {
+    expect_list(
+      "class easy hard easy --students 2 -o set --first 11",
+      """
+        student 1, easy 11: take A; B tips q left, p left; C tips q left, p left
+        student 1, hard 11: take D; A tips q right, p right; B tips s left, r left, q right, p right; C tips u right, t right; E tips q left, p left
+        student 1, easy 12: take A; B tips q right; C tips r left, q left
+        student 2, easy 13: take A; B tips q right, p right; C tips q left, p left
+        student 2, hard 12: take D; A tips t right, s right, q right, p right; B tips s left, r left; C tips v right; E tips v left
+        student 2, easy 14: take C; A tips q right; B tips q right
+        """,
+    )
+  })
+}
+
+test "`class` passes over a repeat of another student's puzzle" with scenarios {
+  with_tool(() => {
+    expect_list(
+      "class easy --students 3 --out set --first 5252",
+      """
+        student 1, easy 5252: take C; A tips q right, p right; B tips q left, p left
+        student 2, easy 5254: take B; A tips q right, p right; C tips q left, p left
+        student 3, easy 5255: take A; B tips q right; C tips q left
+        """,
+    )
+  })
+}
+
+test "`class` passes over a repeat of a student's own puzzle" with scenarios {
+  with_tool(() => {
+    expect_list(
+      "class easy easy --students 2 --out set --first 42464",
+      """
+        student 1, easy 42464: take A; B tips q left, p left; C tips q left, p left
+        student 1, easy 42466: take A; B tips q left; C tips q left, p left
+        student 2, easy 42467: take B; A tips q right, p right; C tips q left, p left
+        student 2, easy 42468: take A; B tips q left; C tips q left
+        """,
+    )
+  })
+}
+
+test "each level of a class can use the largest number" with scenarios {
+  with_tool(() => {
+    expect_list(
+      "class medium easy --students 1 --out set --first 9223372036854775807",
+      """
+        student 1, medium 9223372036854775807: take C; A tips r right, q right; B tips r right, q right; D tips q left, p left
+        student 1, easy 9223372036854775807: take A; B tips q left, p left; C tips q left, p left
+        """,
+    )
+  })
+}
+
+test "`class` saves its two files, and replaces older ones" with scenarios {
+  with_tool(() => {
+    expect run_command("class hard --students 3 -o term/set").exit_code == 0
+    expect run_command("class easy --students 2 -o term/set").exit_code == 0
+    set = deal([:easy], 2, 1)
+    expect read_file("term/set/keys.html") == class_set.keys(set)
+    expect read_file("term/set/sheets.html") == class_set.sheets(set)
+  })
+}
+
+test "a wrong `class` line says why, saves and prints nothing, and exits with 2" with scenarios {
+  with_tool(() => {
+    for (arguments, reason) in [
+      ("easy easy --students 1 --out set --first 9223372036854775807", "too large"),
+      ("easy --students 201 --out set", "students"),
+      ("easy --students 0 --out set", "students"),
+      ("easy --out set", "students"),
+      ("easy --students 1", "--out"),
+      ("easy --students 1 --out set --first 0", "--first"),
+      ("--students 1 --out set", "LEVEL"),
+      ("easy tricky --students 1 --out set", "LEVEL"),
+      ("easy easy easy easy easy easy easy --students 1 --out set", "1 to 6"),
+    ] {
+      printed = run_command("class {arguments}")
+      expect printed.exit_code == 2 and printed.stdout == "" and printed.stderr.contains(reason)
+      expect read_file("set/keys.html") is none and read_file("set/sheets.html") is none
+    }
+  })
+}
+
+test "`class` saves the keys first, and prints no list unless both are saved" with scenarios {
+  with_tool(() => {
+    in_the_way = each("set", "set/keys.html/file", "set/sheets.html/file")
+    write_file(in_the_way, "a file, not a folder\n")
+    printed = run_command("class easy --students 2 --out set")
+    expect printed.exit_code == 1 and printed.stdout == ""
+    expect printed.stderr.starts_with("which-box-can-go: ")
+    expect (read_file("set/keys.html") is not none) == in_the_way.contains("sheets")
+    expect read_file("set/sheets.html") is none
+  })
+}
+
+test "two sets that are saved to one folder at once leave matching files" with scenarios {
+  with_tool(() => {
+    check_concurrent("class easy --students 1 -o set", "class easy --students 1 -o set --first 2")
+  })
+}
