@@ -453,17 +453,18 @@ def check_puzzle(level, sheet, key):
     return answer
 
 
-count = int(sys.argv[1]) if len(sys.argv) > 1 else 100
-for level in CHOICES_AND_PLANKS:
-    subprocess.run([os.environ["PROGRAM"], "save", level, "-o", level, "--count", str(count)], check=True)
-    answers = ""
-    for puzzle in range(1, count + 1):
-        sheet, key = (xml.parse(f"{level}/{level}-{puzzle}-{page}.svg").getroot() for page in ("sheet", "key"))
-        try:
-            check_page(sheet, f"Puzzle {puzzle} ({level})")
-            check_page(key, f"Which Box Can Go? Key to puzzle {puzzle} ({level})")
-            answers += check_puzzle(level, sheet, key)
-        except Exception:
-            print(f"in puzzle {puzzle} ({level}):", file=sys.stderr)
-            raise
-    print(level, {letter: answers.count(letter) for letter in sorted(set(answers))})
+if __name__ == "__main__":
+    count = int(sys.argv[1]) if len(sys.argv) > 1 else 100
+    for level in CHOICES_AND_PLANKS:
+        subprocess.run([os.environ["PROGRAM"], "save", level, "-o", level, "--count", str(count)], check=True)
+        answers = ""
+        for puzzle in range(1, count + 1):
+            sheet, key = (xml.parse(f"{level}/{level}-{puzzle}-{page}.svg").getroot() for page in ("sheet", "key"))
+            try:
+                check_page(sheet, f"Puzzle {puzzle} ({level})")
+                check_page(key, f"Which Box Can Go? Key to puzzle {puzzle} ({level})")
+                answers += check_puzzle(level, sheet, key)
+            except Exception:
+                print(f"in puzzle {puzzle} ({level}):", file=sys.stderr)
+                raise
+        print(level, {letter: answers.count(letter) for letter in sorted(set(answers))})

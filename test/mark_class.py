@@ -1,0 +1,107 @@
+#!/usr/bin/env python3
+"""Deals and marks class sets by hand, from single sheets, and checks that `class` agrees to the byte.
+
+It shares nothing with the program. The stacks are read from their pictures by solve_sheets.py.
+"""
+import os
+import re
+import subprocess
+import sys
+import xml.etree.ElementTree as xml
+from pathlib import Path
+
+sys.dont_write_bytecode = True
+from solve_sheets import find, number, read_sheet
+
+
+def run(*arguments):
+    command = [os.environ["PROGRAM"], *map(str, arguments)]
+    return subprocess.run(command, check=True, stdout=subprocess.PIPE, text=True).stdout
+
+
+def single_page(level, puzzle, page):
+    return Path(f"single/{level}-{puzzle}-{page}.svg").read_text("utf-8")
+
+
+def both_ways_round(pieces):
+    span = min(p.left for p in pieces) + max(p.right for p in pieces)
+    return (
+        frozenset((p.kind, p.weight, p.bottom, p.left, p.right) for p in pieces),
+        frozenset((p.kind, p.weight, p.bottom, span - p.right, span - p.left) for p in pieces),
+    )
+
+
+def mark(sheet, pieces, choices):
+    """Returns what a puzzle's line should say, with the names that the student sees."""
+
+    def name_of(piece):
+        x, y, width, height = piece.outline
+        names = find(sheet, "name")
+        [name] = [n.text for n in names if x < number(n, "x") < x + width and y < number(n, "y") < y + height]
+        return name
+
+    highest_first = sorted(pieces, key=lambda p: -p.bottom)
+    tips = {
+        letter: [f"{name_of(p)} {side}" for p in highest_first if p is not box and (side := p.tips(box))]
+        for letter, box in sorted(choices.items())
+    }
+    [answer] = [letter for letter in tips if not tips[letter]]
+    wrong = [f"{letter} tips {', '.join(tips[letter])}" for letter in tips if letter != answer]
+    return "; ".join([f"take {answer}", *wrong])
+
+
+def deal(levels, students, first):
+    """Returns each puzzle's student, level, number and line, and why each number was passed over."""
+    for level in set(levels):
+        with_spares = students * levels.count(level) + 40
+        run("save", level, "-o", "single", "--first", first, "--count", with_spares)
+
+    next_number, stacks, dealt, passed_over = dict.fromkeys(levels, first), set(), [], []
+    for student in range(1, students + 1):
+        for level in levels:
+            while True:
+                puzzle = next_number[level]
+                next_number[level] += 1
+                sheet = xml.fromstring(single_page(level, puzzle, "sheet"))
+                pieces, choices = read_sheet(sheet)
+                stack, mirrored = both_ways_round(pieces)
+                if stack not in stacks and mirrored not in stacks:
+                    break
+                passed_over.append("same" if stack in stacks else "mirrored")
+            stacks.add(stack)
+            line = f"student {student}, {level} {puzzle}: {mark(sheet, pieces, choices)}\n"
+            dealt.append((student, level, puzzle, line))
+    return dealt, passed_over
+
+
+def check_file(page, dealt):
+    """Checks the pages in one of the two files, and returns all the rest of it."""
+    html = Path(f"set/{page}s.html").read_text("utf-8")
+    start, end = html.index("<svg"), html.rindex("</svg>\n") + len("</svg>\n")
+    svgs = re.split("(?=<svg xmlns)", html[start:end])[1:]
+    for svg, (student, level, puzzle, _) in zip(svgs, dealt, strict=True):
+        plain, labels = re.subn(f'<text class="student"[^>]*>Student {student}</text>\n', "", svg)
+        assert labels == 1 and plain == single_page(level, puzzle, page), f"the {page} of {level} {puzzle}"
+    return html[:start] + html[end:]
+
+
+reasons, surroundings = set(), set()
+for levels, students, first in [
+    (["hard", "easy", "medium", "easy"], 30, 5240),
+    (["easy"] * 6, 200, 1),  # This has the most repeats.
+    (["hard"] * 6, 200, 1),  # This is the largest and slowest.
+]:
+    printed = run("class", *levels, "--students", students, "-o", "set", "--first", first)
+    dealt, passed_over = deal(levels, students, first)
+    for line, (*_, expected) in zip(printed.splitlines(keepends=True), dealt, strict=True):
+        assert line == expected, line + expected
+    assert sorted(os.listdir("set")) == ["keys.html", "sheets.html"]
+    surroundings.add(check_file("sheet", dealt) + check_file("key", dealt))
+    reasons.update(passed_over)
+    print(*levels, f"for {students}: passed over {len(passed_over)}")
+
+assert reasons == {"same", "mirrored"}
+
+# What's around the pages is the same for every set, so it can't hold an answer.
+[around] = surroundings
+assert not re.search(r"script|src=|href=|url\(|@import", around), "a file doesn't stand alone"
