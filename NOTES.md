@@ -53,3 +53,4 @@ The rest:
 - `save` writes each key before its sheet, prints nothing, and stops at the first page that it can't save.
   It won't save a page over a link.
 - If `class` saves keys.html and then can't save sheets.html, any older sheets.html stays, and doesn't match.
+- Two runs of `class` that save to one folder take turns, so the two files are from the same run.

@@ -4,9 +4,10 @@ Makes picture questions about the center of mass. Each shows a precarious stack 
 planks, and asks which box a bear can take without toppling the rest. Exactly one can go.
 
 A puzzle is two SVG pages, which fit A4 or US Letter and can be printed from a browser:
-- **The sheet** shows the stack on a ruler, with every weight and position, and room to work.
-- **The key** draws the starting stack and each choice with its balance points, shows where each wrong
-  choice tips, and has the arithmetic for every level.
+- **The sheet** shows the stack on a ruler, with every weight and position. It names the supporting
+  pieces p, q, r and so on, and has a blank table to work in.
+- **The key** draws the starting stack and each choice, with the balance points and the stretches that
+  support them. It shows where each wrong choice tips, and has the same table, filled in.
 
 ## Running it
 
@@ -15,10 +16,21 @@ A puzzle is two SVG pages, which fit A4 or US Letter and can be printed from a b
     tmp/main sheet easy 1 > sheet.svg
     tmp/main key easy 1 > key.svg
     tmp/main save hard --out tmp/class --first 11 --count 30
+    tmp/main class easy medium hard --students 30 --out tmp/set > marking.txt
 
-The last saves hard-11-sheet.svg, hard-11-key.svg and so on to 40, replacing files of those names. A
+`save` here saves hard-11-sheet.svg, hard-11-key.svg and so on to 40, replacing files of those names. A
 level and a number always give the same puzzle. The exit code is 2 for a wrong command line, and 1 if
 a page can't be written.
+
+`class` gives each of 1 to 200 students a puzzle for each of 1 to 6 levels, which may repeat. Each level
+counts up from `--first`, or 1, passing over any stack that's already in the set or mirrors one that is.
+It saves keys.html and sheets.html, which a browser prints one puzzle to a page. Then it prints the
+marking list, with every piece that each wrong choice puts off balance, highest first:
+
+    student 1, easy 1: take C; A tips q right, p right; B tips q left, p left
+
+A set that needs a number above 9223372036854775807 exits with 2, and saves nothing. The largest set,
+1,200 hard puzzles, takes about 5 seconds and 280 MB of memory, and its keys.html is 92 MB.
 
 | Level | Boxes to choose from | Planks |
 |-|-|-|
@@ -52,9 +64,14 @@ The search **checks each puzzle for more at run time**, and it's proved to retur
   that's given, and it's the highest that the removal put off balance.
 - A balance point's text is the nearest hundredth, with a half rounded up. Rounding never moves a point
   that's a tenth of a step from an edge onto it or across it.
+- A class is dealt in order, a puzzle for each student and level, and each is the puzzle that its level
+  and number give alone.
+- No two puzzles in a set are the same or mirror images, and no number is passed over for another reason.
+- The pieces that are found for the marking list are exactly those that the choice puts off balance,
+  highest first, each with its true side. Writing them out by name is only tested.
 
-The compiler also checks that the search can't read a clock, a file or the system's random numbers, and
-that the sheet's drawing never calls the code that weighs a load.
+The compiler also checks that the search and the dealing can't read a clock, a file or the system's random
+numbers, and that drawing a sheet or sheets.html never calls the code that weighs a load.
 
 The proofs cover calls that return, so they don't show that the search ends, or that nothing panics.
 They stop short of the pages, too: that each letter, figure and mark is put in the right place isn't
@@ -66,8 +83,14 @@ proved.
 - All that's drawn and written on the pages, and the traps in medium and hard. For 100 puzzles of each
   level, test/solve_sheets.py solves the sheet from its picture alone. It checks the letters to circle,
   and compares the key's answer, panels, marks and table with its own work. It also checks that no mark
-  is on a letter, and that nothing is painted over a balance point. It reads coordinates and doesn't
-  render, so it wouldn't notice other text that overlaps or is hard to read.
+  is on a letter, and that nothing is painted over a balance point. The sheet's names and table have to
+  match the key's, with rows 6 mm high, letters inside their pieces and no figure crowded. It reads
+  coordinates and doesn't render, so it wouldn't notice other text that overlaps or is hard to read.
+- That a set's nth sheet, key and line go together. test/mark_class.py deals and marks three sets from the
+  sheets alone, including the largest. It checks that the files hold the single pages, with just the
+  student added, and that nothing around those changes from one set to another.
+- That a set prints one puzzle to a page on A4 and US Letter. test/print_pages.py counts the pages that
+  Chromium prints, and is skipped where that isn't installed. No other browser has been tried.
 - That nothing on a sheet changes with the weights but their own numbers, so that the drawing adds no
   hint. Some guesses still beat chance, as NOTES.md says.
 - That each letter is about as often the answer, which is counted for easy alone.
@@ -79,5 +102,7 @@ proved.
 |-|-|
 | stack, balance, puzzle | the proved rules: a stack's shape, its physics, and what makes it a puzzle |
 | builder, levels | random stacks, and the search for one that suits a level |
-| picture, sheet, key | the drawing |
+| likeness, dealing | which stacks are repeats, and who gets which puzzle |
+| names, picture, sheet, key | the drawing |
+| class_set | a class's two files and its marking list |
 | main | the command line |
