@@ -39,7 +39,6 @@ pub fn deal(levels: [Level], students: Size, first: Int) -> List<Handout> uses n
 
   var set = List<Handout>()
   for at in 0..students * levels.size {
-    invariant every handout in set { handout.puzzle == make_puzzle(handout.level, handout.number) }
     invariant every place, handout in set {
       every lower in first..handout.number {
         is_dealt_before(set, place, make_puzzle(handout.level, lower).stack)
@@ -77,7 +76,6 @@ fn next_handout(set: [Handout], student: Int, level: Level, first: Int) -> Hando
   latest = set.last_where(handout => handout.level == level)
   var number = if latest is some(handout) { number_after(handout.number) } else { first }
   loop {
-    invariant number >= first
     invariant every lower in first..number {
       is_dealt_before(set, set.size, make_puzzle(level, lower).stack)
     }

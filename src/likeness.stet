@@ -70,15 +70,5 @@ spec fn are_twins(a: Piece, b: Piece) -> Bool {
 }
 
 proof fn only_the_first_is_on_the_ground(stack: Stack) {
-  claim every at in 1..stack.pieces.size { stack.pieces[at].bottom > 0 } by {
-    is_off_the_ground(stack, at)
-  }
-}
-
-proof fn is_off_the_ground(stack: Stack, at: Int) {
-  require 0 < at < stack.pieces.size
-  decreases at
-  claim stack.pieces[at].bottom > 0
-
-  if stack.pieces[at].support is some(support) and support > 0 { is_off_the_ground(stack, support) }
+  claim every at in 1..stack.pieces.size { stack.pieces[at].bottom > 0 }
 }

@@ -175,6 +175,7 @@ proof fn an_earlier_tip_is_lower(stack: Stack, box: Size, earlier: Size, later: 
   require not is_held(stack.pieces, earlier, box), not is_held(stack.pieces, later, box)
   claim stack.pieces[earlier].bottom < stack.pieces[later].bottom
 
+  // Both carried the box, so the earlier carries the later.
   balance.only_its_carriers_feel_a_removal(stack.pieces, earlier, box)
   balance.only_its_carriers_feel_a_removal(stack.pieces, later, box)
   balance.carriers_form_a_chain(stack.pieces, earlier, later, box)
