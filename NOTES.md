@@ -1,7 +1,10 @@
 # Notes
 
 ## Open questions about the spec
-None.
+- What should `class` do when a student would be dealt the worked example, or its mirror image? The ticket
+  doesn't say, and the example's key would give that student the answer, against rules 8 and 10. For now
+  the example counts as already in the set, so that number is passed over like any other repeat: with
+  `--example 1`, student 1 gets puzzle 2. The other choice is to refuse such a command line.
 
 ## Rules that must always hold
 1. Every piece rests on just one support, and touches nothing else but what rests on it.
@@ -11,11 +14,13 @@ None.
 5. The key's balance points are right, and each wrong choice tips where the key says it does.
 6. The sheet shows all that a student needs to work out the answer, and doesn't give it away.
 7. The same level and number always make the same puzzle, in a set or alone, so a key matches its sheet.
-8. No two puzzles in a class set are the same or mirror images, and no number is passed over for any
-   other reason.
-9. A set's nth sheet, key and line are of the same student and puzzle. The line names exactly the pieces
-   that each wrong choice puts off balance, each with its true side.
-10. Nothing in sheets.html, seen or unseen, tells an answer.
+8. No two puzzles in a class set, counting its worked example, are the same or mirror images, and no
+   number is passed over for any other reason.
+9. After any worked example, a set's nth sheet, key and line are of the same student and puzzle. A line
+   names exactly the pieces that each wrong choice puts off balance, each with its true side.
+10. Nothing in sheets.html, seen or unseen, tells the answer to a student's puzzle. The only key in it is
+    the worked example's.
+11. The worked example's sheet, key and line are all of the puzzle that its level and number give alone.
 
 ## Other rules that a user would notice
 The owner has settled these four:
@@ -52,5 +57,7 @@ The rest:
   Only `class` passes over repeats, and only within one set.
 - `save` writes each key before its sheet, prints nothing, and stops at the first page that it can't save.
   It won't save a page over a link.
+- The worked example's number doesn't move where the students' numbers start, and takes none of the 200
+  places. "Worked example" stands where "Student 3" would, clear of all other text.
 - If `class` saves keys.html and then can't save sheets.html, any older sheets.html stays, and doesn't match.
 - Two runs of `class` that save to one folder take turns, so the two files are from the same run.
