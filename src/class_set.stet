@@ -10,16 +10,20 @@ import ./sheet
 pub fn sheets(set: [Handout]) -> Text {
   claim never uses balance.load_on
 
-  document("Sheets", set.map(handout => {
-    sheet.draw(handout.puzzle.stack, name_of(handout.level, handout.number), handout.student)
-  }))
+  document("Sheets", set.map(handout => sheet_page(handout)))
 }
 
-pub fn keys(set: [Handout]) -> Text {
-  document("Keys", set.map(handout => {
-    key.draw(handout.puzzle, name_of(handout.level, handout.number), handout.student)
-  }))
+pub fn keys(set: [Handout]) -> Text { document("Keys", set.map(handout => key_page(handout))) }
+
+fn sheet_page(handout: Handout) -> Html {
+  sheet.draw(handout.puzzle.stack, name_of(handout.level, handout.number), page_label(handout))
 }
+
+fn key_page(handout: Handout) -> Html {
+  key.draw(handout.puzzle, name_of(handout.level, handout.number), page_label(handout))
+}
+
+fn page_label(handout: Handout) -> Text { "Student {handout.student}" }
 
 // A page is 190 by 253 mm, and these margins leave at least 194 by 259 on A4 or US Letter. The
 // breaks are only between pages, so there's no blank one at either end.

@@ -20,7 +20,7 @@ const scene_width = panel_width - 8
 const captions_height = 46
 
 // `name` says which puzzle this is, as in "7 (hard)".
-pub fn draw(puzzle: Puzzle, name: Str, student: Int? = none) -> Html {
+pub fn draw(puzzle: Puzzle, name: Str, page_label: Str? = none) -> Html {
   stack = puzzle.stack
   cases = table_cases(stack)
 
@@ -34,7 +34,7 @@ pub fn draw(puzzle: Puzzle, name: Str, student: Int? = none) -> Html {
   }
 
   parts.push(working(stack, cases, panels_top + panel_rows * height))
-  picture.page("Which Box Can Go? Key to puzzle {name}", student, parts)
+  picture.page("Which Box Can Go? Key to puzzle {name}", page_label, parts)
 }
 
 // At this height a picture is as wide as its panel, so any more would be left empty.

@@ -132,12 +132,12 @@ pub fn letter_tag(box: Piece, letter: Str) -> Html {
 pub const page_width = 760
 pub const page_height = 1012
 
-// Returns a whole SVG page, of a size that fits both A4 and US Letter paper. In a class set, the
-// student's number goes to the right of the heading.
-pub fn page(title: Str, student: Int?, content: [Html]) -> Html {
-  student_label: Html = if student is some(number) {
+// Returns a whole SVG page, of a size that fits both A4 and US Letter paper. In a class set, a
+// label to the right of the heading says who it's for.
+pub fn page(title: Str, label: Str?, content: [Html]) -> Html {
+  label_text: Html = if label is some(words) {
     """
-      <text class="student" x="510" y="44" font-size="18" font-weight="bold" text-anchor="end">Student {number}</text>
+      <text class="student" x="510" y="44" font-size="18" font-weight="bold" text-anchor="end">{words}</text>
 
       """
   } else {
@@ -148,7 +148,7 @@ pub fn page(title: Str, student: Int?, content: [Html]) -> Html {
     <svg xmlns="http://www.w3.org/2000/svg" width="190mm" height="253mm" viewBox="0 0 {page_width} {page_height}" font-family="Helvetica, Arial, sans-serif" fill="{ink}">
     <title>{title}</title>
     <rect width="{page_width}" height="{page_height}" fill="white"/>
-    {student_label}{Html.join(content)}</svg>
+    {label_text}{Html.join(content)}</svg>
 
     """
 }

@@ -8,13 +8,13 @@ import ./stack { Piece, Stack }
 const bear: Html = embed "bear.svg"
 
 // `name` says which puzzle this is, as in "7 (hard)".
-pub fn draw(stack: Stack, name: Str, student: Int? = none) -> Html {
+pub fn draw(stack: Stack, name: Str, page_label: Str? = none) -> Html {
   // Every verdict comes from `load_on`, so the sheet can't ask which box is safe. That it does no
   // sums of its own is only tested.
   claim never uses balance.load_on
 
   choices = stack.uncovered_boxes().size
-  picture.page("Which Box Can Go? Puzzle {name}", student, [
+  picture.page("Which Box Can Go? Puzzle {name}", page_label, [
     heading(name, choices),
     stack_picture(stack),
     answer_area(choices),
