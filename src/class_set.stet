@@ -23,7 +23,12 @@ fn key_page(handout: Handout) -> Html {
   key.draw(handout.puzzle, name_of(handout.level, handout.number), page_label(handout))
 }
 
-fn page_label(handout: Handout) -> Text { "Student {handout.student}" }
+fn page_label(handout: Handout) -> Text {
+  match handout.role {
+    :example => "Worked example"
+    :student(student) => "Student {student}"
+  }
+}
 
 // A page is 190 by 253 mm, and these margins leave at least 194 by 259 on A4 or US Letter. The
 // breaks are only between pages, so there's no blank one at either end.
@@ -52,9 +57,14 @@ fn document(title: Str, pages: [Html]) -> Text {
 pub fn marking_list(set: [Handout]) -> Text { set.map(handout => marking_line(handout)).join("") }
 
 fn marking_line(handout: Handout) -> Text {
-  Handout { student, level, number, puzzle } = handout
+  Handout { role, level, number, puzzle } = handout
+  whose: Text = match role {
+    :example => "example"
+    :student(student) => "student {student}"
+  }
+
   stack = puzzle.stack
-  var line = "student {student}, {level.name} {number}: take {piece_name(stack, puzzle.answer)}"
+  var line = "{whose}, {level.name} {number}: take {piece_name(stack, puzzle.answer)}"
   for box in stack.uncovered_boxes() {
     if box == puzzle.answer { continue }
     tips =

@@ -8,6 +8,14 @@ test "a line gives every piece that each wrong choice tips, highest first, with 
     """
 }
 
+test "the example's line comes first, in the same form as a student's" {
+  expect marking_list(deal([:easy], 1, 1, example: 900)) == """
+    example, easy 900: take A; B tips r left, q left; C tips r left
+    student 1, easy 1: take C; A tips q right, p right; B tips q left, p left
+
+    """
+}
+
 // Returns what's in a file's body, without the lines that name the students, and then those names.
 fn pages_and_students(file: Str) -> (Text, Text) {
   (_, some(body)) = file.cut_text("<body>\n") else panic("the file has no body")

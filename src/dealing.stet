@@ -4,19 +4,32 @@ import ./likeness { are_alike, is_repeat }
 import ./puzzle { Puzzle }
 import ./stack { Stack }
 
-// One puzzle for one student. Its sheet, its key and its line in the marking list all come from
-// this.
-pub data Handout { student: Int, level: Level, number: Int, puzzle: Puzzle }
+// The worked example is for the whole class.
+pub type Role = example | student(Int)
+
+// One puzzle of a set. Its sheet, its key and its line in the marking list all come from this.
+pub data Handout { role: Role, level: Level, number: Int, puzzle: Puzzle }
 
 // The set needs a number that's larger than any Int.
 pub type OutOfNumbers {}
 
-// Gives each student in turn one puzzle for each of the levels.
-pub fn deal(levels: [Level], students: Size, first: Int) -> List<Handout> uses nothing {
-  claim if succeeds { result.size == students * levels.size }
+// Gives each student in turn one puzzle for each of the levels. Any worked example is dealt before
+// those, so that no student gets a puzzle whose key the class has seen.
+pub fn deal(levels: [Level], students: Size, first: Int, example: Int? = none) -> List<Handout>
+    uses nothing {
+  require example is none or levels.size > 0
+  spec examples = if example is none { 0 } else { 1 }
+  claim if succeeds { result.size == examples + students * levels.size }
+  claim if succeeds and example is some(number) {
+    result[0].role == :example
+      and result[0].level == levels[0]
+      and result[0].number == number
+      and result[0].puzzle == make_puzzle(levels[0], number)
+  }
+
   claim if succeeds {
-    every at, handout in result {
-      handout.student == at / levels.size + 1
+    every at, handout in result[examples..] {
+      handout.role == :student(at / levels.size + 1)
         and handout.level == levels[at % levels.size]
         and handout.number >= first
         and handout.puzzle == make_puzzle(handout.level, handout.number)
@@ -28,19 +41,24 @@ pub fn deal(levels: [Level], students: Size, first: Int) -> List<Handout> uses n
     every at, handout in result { not is_dealt_before(result, at, handout.puzzle.stack) }
   }
 
-  // Every lower number of its level is, so none was passed over for another reason.
+  // Every lower number of a student's level is, so none was passed over for another reason.
   claim if succeeds {
     every at, handout in result {
-      every lower in first..handout.number {
+      handout.role == :example or every lower in first..handout.number {
         is_dealt_before(result, at, make_puzzle(handout.level, lower).stack)
       }
     }
   }
 
   var set = List<Handout>()
+  if example is some(number) {
+    level = levels[0]
+    set.push(Handout { role: :example, level, number, puzzle: make_puzzle(level, number) })
+  }
+
   for at in 0..students * levels.size {
     invariant every place, handout in set {
-      every lower in first..handout.number {
+      handout.role == :example or every lower in first..handout.number {
         is_dealt_before(set, place, make_puzzle(handout.level, lower).stack)
       }
     }
@@ -53,13 +71,15 @@ pub fn deal(levels: [Level], students: Size, first: Int) -> List<Handout> uses n
 
 fn next_handout(set: [Handout], student: Int, level: Level, first: Int) -> Handout {
   proved require every handout in set {
-    handout.number >= first and every used in first..=handout.number {
-      is_dealt_before(set, set.size, make_puzzle(handout.level, used).stack)
+    if handout.role != :example {
+      handout.number >= first and every used in first..=handout.number {
+        is_dealt_before(set, set.size, make_puzzle(handout.level, used).stack)
+      }
     }
   }
 
   claim if succeeds {
-    result.student == student
+    result.role == :student(student)
       and result.level == level
       and result.number >= first
       and result.puzzle == make_puzzle(level, result.number)
@@ -73,7 +93,8 @@ fn next_handout(set: [Handout], student: Int, level: Level, first: Int) -> Hando
     }
   }
 
-  latest = set.last_where(handout => handout.level == level)
+  // The example's number can be anywhere, so the count doesn't go on from it.
+  latest = set.last_where(handout => handout.level == level and handout.role != :example)
   var number = if latest is some(handout) { number_after(handout.number) } else { first }
   loop {
     invariant every lower in first..number {
@@ -82,7 +103,7 @@ fn next_handout(set: [Handout], student: Int, level: Level, first: Int) -> Hando
 
     puzzle = make_puzzle(level, number)
     if not set.any(earlier => is_repeat(earlier.puzzle.stack, puzzle.stack)) {
-      return Handout { student, level, number, puzzle }
+      return Handout { role: :student(student), level, number, puzzle }
     }
 
     number = number_after(number)

@@ -1,6 +1,9 @@
-fn dealt(levels: [Level], students: Size, first: Int) -> Text {
-  deal(levels, students, first)
-    .map(handout => "{handout.student}: {handout.level.name} {handout.number}")
+fn dealt(levels: [Level], students: Size, first: Int, example: Int? = none) -> Text {
+  deal(levels, students, first, example)
+    .map(handout => {
+      whose: Text = if handout.role is :student(student) { "{student}" } else { "example" }
+      "{whose}: {handout.level.name} {handout.number}"
+    })
     .join(", ")
 }
 
@@ -24,4 +27,28 @@ test "each level can use the largest number, but can't go past it" {
   expect dealt([:medium, :easy], 1, last) == "1: medium {last}, 1: easy {last}"
   expect dealt([:easy], 2, last - 1) == "1: easy {last - 1}, 2: easy {last}"
   expect dealt([:easy], 3, last - 1) fails OutOfNumbers {}
+}
+
+test "the example comes first, at the first level, and doesn't move the students' numbers" {
+  example = each(1, 10, 13, 900, Int.max_value())
+  expect dealt([:hard, :easy], 2, 11, example)
+    == "example: hard {example}, 1: hard 11, 1: easy 11, 2: hard 12, 2: easy 12"
+}
+
+test "no student gets the example's number at its level, but one may at another" {
+  expect dealt([:easy], 2, 1, example: 1) == "example: easy 1, 1: easy 2, 2: easy 3"
+  expect dealt([:easy, :hard], 2, 1, example: 2)
+    == "example: easy 2, 1: easy 1, 1: hard 1, 2: easy 3, 2: hard 2"
+}
+
+test "no student gets the example's stack or its mirror image under another number" {
+  (number, twin) = each((5252, 5253), (42464, 42465))
+  expect dealt([:easy], 1, twin, example: number) == "example: easy {number}, 1: easy {twin + 1}"
+  expect dealt([:easy], 1, number, example: twin) == "example: easy {twin}, 1: easy {twin + 1}"
+}
+
+test "passing over the example can use up the numbers" {
+  last = Int.max_value()
+  expect dealt([:easy], 1, last - 1, example: last) == "example: easy {last}, 1: easy {last - 1}"
+  expect dealt([:easy], 2, last - 1, example: last) fails OutOfNumbers {}
 }
