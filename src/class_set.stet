@@ -1,19 +1,47 @@
 // What the teacher gets for a class: a file of sheets, a file of keys, and the marking list.
 import markup
 import ./balance
-import ./dealing { Handout }
+import ./dealing { Handout, has_no_repeats }
 import ./key
 import ./levels { name_of }
+import ./likeness { are_alike }
 import ./names { piece_name }
 import ./sheet
 
+// The worked example's key follows its sheet here, where the class will see it.
 pub fn sheets(set: [Handout]) -> Text {
-  claim never uses balance.load_on
+  proved require has_no_repeats(set)
 
-  document("Sheets", set.map(handout => sheet_page(handout)))
+  // Only a key weighs a load, and the only key is the example's.
+  claim never uses balance.load_on except [key.draw]
+  claim before key.draw(shown, _, _) {
+    any handout in set { handout.role == :example and handout.puzzle == shown }
+  }
+
+  // So no student is shown the key to their own stack, or to its mirror image.
+  claim before key.draw(shown, _, _) {
+    every handout in set {
+      handout.role == :example or not are_alike(shown.stack, handout.puzzle.stack)
+    }
+  }
+
+  var pages = List<Html>()
+  for handout in set {
+    pages.push(sheet_page(handout))
+    if handout.role == :example { pages.push(key_page(handout)) }
+  }
+
+  document("Sheets", pages)
 }
 
-pub fn keys(set: [Handout]) -> Text { document("Keys", set.map(handout => key_page(handout))) }
+pub fn keys(set: [Handout]) -> Text {
+  var pages = List<Html>()
+  for handout in set {
+    if handout.role != :example { pages.push(key_page(handout)) }
+  }
+
+  document("Keys", pages)
+}
 
 fn sheet_page(handout: Handout) -> Html {
   sheet.draw(handout.puzzle.stack, name_of(handout.level, handout.number), page_label(handout))

@@ -1,4 +1,5 @@
 import ./dealing { deal }
+import ./levels { make_puzzle }
 
 test "a line gives every piece that each wrong choice tips, highest first, with its own side" {
   expect marking_list(deal([:hard], 2, 1)) == """
@@ -43,4 +44,17 @@ test "each file has the single pages in dealing order, with only the students ad
   students: Text = "Student 1, Student 1, Student 2, Student 2"
   expect pages_and_students(sheets(set)) == (single_sheets, students)
   expect pages_and_students(keys(set)) == (single_keys, students)
+}
+
+test "the example's sheet and key come once, before the students' sheets, and not among the keys" {
+  plain = deal([:medium, :easy], 2, 7)
+  set = deal([:medium, :easy], 2, 7, example: 900)
+  example = make_puzzle(:medium, 900)
+  example_pages =
+    sheet.draw(example.stack, "900 (medium)").xml() + key.draw(example, "900 (medium)").xml()
+
+  (student_pages, students) = pages_and_students(sheets(plain))
+  expect pages_and_students(sheets(set))
+    == (example_pages + student_pages, "Worked example, Worked example, {students}")
+  expect keys(set) == keys(plain)
 }

@@ -37,9 +37,7 @@ pub fn deal(levels: [Level], students: Size, first: Int, example: Int? = none) -
   }
 
   // No puzzle is like an earlier one.
-  claim if succeeds {
-    every at, handout in result { not is_dealt_before(result, at, handout.puzzle.stack) }
-  }
+  claim if succeeds { has_no_repeats(result) }
 
   // Every lower number of a student's level is, so none was passed over for another reason.
   claim if succeeds {
@@ -111,6 +109,10 @@ fn next_handout(set: [Handout], student: Int, level: Level, first: Int) -> Hando
 }
 
 fn number_after(number: Int) -> Int { number.checked_add(1) else fail OutOfNumbers {} }
+
+pub spec fn has_no_repeats(set: [Handout]) -> Bool {
+  every at, handout in set { not is_dealt_before(set, at, handout.puzzle.stack) }
+}
 
 spec fn is_dealt_before(set: [Handout], at: Int, stack: Stack) -> Bool {
   any earlier, handout in set { earlier < at and are_alike(handout.puzzle.stack, stack) }

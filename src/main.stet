@@ -2,7 +2,7 @@
 import cli
 import io
 import ./class_set
-import ./dealing { Handout, OutOfNumbers, deal }
+import ./dealing { Handout, OutOfNumbers, deal, has_no_repeats }
 import ./key
 import ./levels { Level, make_puzzle, name_of }
 import ./sheet
@@ -44,6 +44,8 @@ fn save_puzzle(folder: Path, level: Level, number: Number) {
 }
 
 fn save_class_set(folder: Path, set: [Handout]) {
+  proved require has_no_repeats(set)
+
   keys = class_set.keys(set)
   sheets = class_set.sheets(set)
   io.make_folders(folder)
