@@ -29,11 +29,14 @@ data Class {
   students: Students,  // how many students there are. Each gets a puzzle for each LEVEL
   out: cli.File,       // the folder to save keys.html and sheets.html in
   first: Number = 1,   // the number that each level counts up from
+  // begin sheets.html with this puzzle of the first LEVEL and its key, as a worked example. No
+  // student gets it
+  example: Number?,
 }
 
 Command is cli.Cli
 Batch is cli.Cli { out as "-o --out FOLDER" }
-Class is cli.Cli { out as "-o --out FOLDER" }
+Class is cli.Cli { out as "-o --out FOLDER", example as "--example NUMBER" }
 
 // The key is saved first, so that a run that's cut short never leaves a sheet without its key.
 fn save_puzzle(folder: Path, level: Level, number: Number) {
@@ -68,7 +71,7 @@ fn run(command: Command) {
       for done in 0..batch.count { save_puzzle(folder, level, batch.first + done) }
     }
     :class(levels, class) => {
-      set = deal(levels, class.students, class.first)
+      set = deal(levels, class.students, class.first, class.example)
       save_class_set(class.out.path(), set)
       io.write_stdout(class_set.marking_list(set))
     }

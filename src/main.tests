@@ -30,6 +30,9 @@ test "a wrong command line prints nothing, and exits with 2" with scenarios {
       "save easy",
       "save easy -o class --count 0",
       "save easy -o class --first 9223372036854775807 --count 2",
+      "sheet easy 1 --example 900",
+      "key easy 1 --example 900",
+      "save easy --out set --example 900",
     ] {
       printed = run_command(arguments)
       expect printed.exit_code == 2 and printed.stdout == "" and printed.stderr != ""
@@ -169,6 +172,85 @@ test "each level of a class can use the largest number" with scenarios {
   })
 }
 
+test "`--example` begins the list with the example's line" with scenarios {
+  with_tool(() => {
+    expect_list(
+      "class easy hard --students 2 --out set --example 900",
+      """
+        example, easy 900: take A; B tips r left, q left; C tips r left
+        student 1, easy 1: take C; A tips q right, p right; B tips q left, p left
+        student 1, hard 1: take C; A tips q right, p right; B tips s left; D tips u left, t left; E tips q left, p left
+        student 2, easy 2: take A; B tips r left; C tips r left
+        student 2, hard 2: take A; B tips v right, u right, t right; C tips v left; D tips x right, w right, r left, q left, p left; E tips r left, q left, p left
+        """,
+    )
+  })
+}
+
+test "the example is at the first level, and its number doesn't count from --first" with scenarios {
+  with_tool(() => {
+    expect_list(
+      "class hard easy --students 2 -o set --first 11 --example 2",
+      """
+        example, hard 2: take A; B tips v right, u right, t right; C tips v left; D tips x right, w right, r left, q left, p left; E tips r left, q left, p left
+        student 1, hard 11: take D; A tips q right, p right; B tips s left, r left, q right, p right; C tips u right, t right; E tips q left, p left
+        student 1, easy 11: take A; B tips q left, p left; C tips q left, p left
+        student 2, hard 12: take D; A tips t right, s right, q right, p right; B tips s left, r left; C tips v right; E tips v left
+        student 2, easy 12: take A; B tips q right; C tips r left, q left
+        """,
+    )
+  })
+}
+
+test "a class with an example still passes over repeats" with scenarios {
+  with_tool(() => {
+    expect_list(
+      "class easy --example 7 --students 3 --out set --first 5252",
+      """
+        example, easy 7: take C; A tips q right, p right; B tips q left, p left
+        student 1, easy 5252: take C; A tips q right, p right; B tips q left, p left
+        student 2, easy 5254: take B; A tips q right, p right; C tips q left, p left
+        student 3, easy 5255: take A; B tips q right; C tips q left
+        """,
+    )
+  })
+}
+
+test "the example can have the largest number" with scenarios {
+  with_tool(() => {
+    expect_list(
+      "class medium easy --students 1 --out set --example 9223372036854775807",
+      """
+        example, medium 9223372036854775807: take C; A tips r right, q right; B tips r right, q right; D tips q left, p left
+        student 1, medium 1: take B; A tips t right, s right, r right, q right; C tips q left; D tips r left, q left, p left
+        student 1, easy 1: take C; A tips q right, p right; B tips q left, p left
+        """,
+    )
+  })
+}
+
+test "`class` passes over the example, so sheets.html has no student's key" with scenarios {
+  with_tool(() => {
+    expect_list(
+      "class easy --students 1 --out set --example 1",
+      """
+        example, easy 1: take C; A tips q right, p right; B tips q left, p left
+        student 1, easy 2: take A; B tips r left; C tips r left
+        """,
+    )
+    set = deal([:easy], 1, 1, example: 1)
+    expect read_file("set/keys.html") == class_set.keys(set)
+    expect read_file("set/sheets.html") == class_set.sheets(set)
+  })
+}
+
+test "`class --help` describes --example" with scenarios {
+  with_tool(() => {
+    help = run_command("class --help").stdout
+    expect help.contains("--example NUMBER") and help.contains("worked example")
+  })
+}
+
 test "`class` saves its two files, and replaces older ones" with scenarios {
   with_tool(() => {
     expect run_command("class hard --students 3 -o term/set").exit_code == 0
@@ -191,6 +273,10 @@ test "a wrong `class` line says why, saves and prints nothing, and exits with 2"
       ("--students 1 --out set", "LEVEL"),
       ("easy tricky --students 1 --out set", "LEVEL"),
       ("easy easy easy easy easy easy easy --students 1 --out set", "1 to 6"),
+      ("easy --students 2 --out set --example 0", "example"),
+      ("easy --students 2 --out set --example 9223372036854775808", "example"),
+      ("easy --students 2 --out set --example x", "example"),
+      ("easy --students 2 --out set --example", "example"),
     ] {
       printed = run_command("class {arguments}")
       expect printed.exit_code == 2 and printed.stdout == "" and printed.stderr.contains(reason)
@@ -203,7 +289,7 @@ test "`class` saves the keys first, and prints no list unless both are saved" wi
   with_tool(() => {
     in_the_way = each("set", "set/keys.html/file", "set/sheets.html/file")
     write_file(in_the_way, "a file, not a folder\n")
-    printed = run_command("class easy --students 2 --out set")
+    printed = run_command("class easy --students 2 --out set{each("", " --example 900")}")
     expect printed.exit_code == 1 and printed.stdout == ""
     expect printed.stderr.starts_with("which-box-can-go: ")
     expect (read_file("set/keys.html") is not none) == in_the_way.contains("sheets")
