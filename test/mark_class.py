@@ -8,6 +8,7 @@ import re
 import subprocess
 import sys
 import xml.etree.ElementTree as xml
+from functools import cache
 from pathlib import Path
 
 sys.dont_write_bytecode = True
@@ -17,6 +18,11 @@ from solve_sheets import find, number, read_sheet
 def run(*arguments):
     command = [os.environ["PROGRAM"], *map(str, arguments)]
     return subprocess.run(command, check=True, stdout=subprocess.PIPE, text=True).stdout
+
+
+@cache
+def save_singles(level, first, count):
+    run("save", level, "-o", "single", "--first", first, "--count", count)
 
 
 def single_page(level, puzzle, page):
@@ -50,13 +56,21 @@ def mark(sheet, pieces, choices):
     return "; ".join([f"take {answer}", *wrong])
 
 
-def deal(levels, students, first):
-    """Returns each puzzle's student, level, number and line, and why each number was passed over."""
+def deal(levels, students, first, example):
+    """Returns each puzzle's label, level, number and line, and why each number was passed over."""
     for level in set(levels):
         with_spares = students * levels.count(level) + 40
-        run("save", level, "-o", "single", "--first", first, "--count", with_spares)
+        save_singles(level, first, with_spares)
 
     next_number, stacks, dealt, passed_over = dict.fromkeys(levels, first), set(), [], []
+    if example:
+        save_singles(levels[0], example, 1)
+        sheet = xml.fromstring(single_page(levels[0], example, "sheet"))
+        pieces, choices = read_sheet(sheet)
+        stacks.add(both_ways_round(pieces)[0])
+        line = f"example, {levels[0]} {example}: {mark(sheet, pieces, choices)}\n"
+        dealt.append(("Worked example", levels[0], example, line))
+
     for student in range(1, students + 1):
         for level in levels:
             while True:
@@ -70,35 +84,42 @@ def deal(levels, students, first):
                 passed_over.append("same" if stack in stacks else "mirrored")
             stacks.add(stack)
             line = f"student {student}, {level} {puzzle}: {mark(sheet, pieces, choices)}\n"
-            dealt.append((student, level, puzzle, line))
+            dealt.append((f"Student {student}", level, puzzle, line))
     return dealt, passed_over
 
 
-def check_file(page, dealt):
+def check_file(name, pages):
     """Checks the pages in one of the two files, and returns all the rest of it."""
-    html = Path(f"set/{page}s.html").read_text("utf-8")
+    html = Path(f"set/{name}").read_text("utf-8")
     start, end = html.index("<svg"), html.rindex("</svg>\n") + len("</svg>\n")
     svgs = re.split("(?=<svg xmlns)", html[start:end])[1:]
-    for svg, (student, level, puzzle, _) in zip(svgs, dealt, strict=True):
-        plain, labels = re.subn(f'<text class="student"[^>]*>Student {student}</text>\n', "", svg)
+    for svg, (page, label, level, puzzle, _) in zip(svgs, pages, strict=True):
+        plain, labels = re.subn(f'<text class="student"[^>]*>{label}</text>\n', "", svg)
         assert labels == 1 and plain == single_page(level, puzzle, page), f"the {page} of {level} {puzzle}"
     return html[:start] + html[end:]
 
 
 reasons, surroundings = set(), set()
-for levels, students, first in [
-    (["hard", "easy", "medium", "easy"], 30, 5240),
-    (["easy"] * 6, 200, 1),  # This has the most repeats.
-    (["hard"] * 6, 200, 1),  # This is the largest and slowest.
+for levels, students, first, example in [
+    (["hard", "easy", "medium", "easy"], 30, 5240, None),
+    (["easy"] * 6, 200, 1, None),  # This has the most repeats.
+    (["hard"] * 6, 200, 1, None),
+    (["easy", "medium"], 5, 5253, 5252),  # In these two, the first number's stack is like the example's.
+    (["easy", "hard", "easy"], 5, 42465, 42464),
+    (["hard"] * 6, 200, 1, 600),  # This is the largest and slowest.
 ]:
-    printed = run("class", *levels, "--students", students, "-o", "set", "--first", first)
-    dealt, passed_over = deal(levels, students, first)
+    options = ["--example", example] if example else []
+    printed = run("class", *levels, "--students", students, "-o", "set", "--first", first, *options)
+    dealt, passed_over = deal(levels, students, first, example)
     for line, (*_, expected) in zip(printed.splitlines(keepends=True), dealt, strict=True):
         assert line == expected, line + expected
     assert sorted(os.listdir("set")) == ["keys.html", "sheets.html"]
-    surroundings.add(check_file("sheet", dealt) + check_file("key", dealt))
+    sheets, keys = ([(page, *puzzle) for puzzle in dealt] for page in ("sheet", "key"))
+    if example:
+        sheets.insert(1, keys.pop(0))
+    surroundings.add(check_file("sheets.html", sheets) + check_file("keys.html", keys))
     reasons.update(passed_over)
-    print(*levels, f"for {students}: passed over {len(passed_over)}")
+    print(*levels, f"for {students}: passed over {len(passed_over)}", *options)
 
 assert reasons == {"same", "mirrored"}
 
