@@ -1,5 +1,9 @@
 #!/usr/bin/env python3
-"""Prints a class set with Chromium, and checks that each puzzle takes just one page of A4 or US Letter."""
+"""Prints class sets with Chromium, and checks that each sheet or key takes just one page of A4 or US Letter.
+
+It also has Chromium measure the labels, such as "Worked example", which have to be clear of all other text.
+"""
+import json
 import os
 import re
 import shutil
@@ -11,18 +15,46 @@ if not shutil.which("chromium"):
     Path(os.environ["SKIP_FILE"]).write_text("Chromium isn't installed")
     sys.exit()
 
-# This set includes hard 267, which has the tallest stack and the longest table.
-arguments = "class easy medium hard --students 2 -o set --first 267".split()
-subprocess.run([os.environ["PROGRAM"], *arguments], check=True, stdout=subprocess.DEVNULL)
 
+def saved_file(arguments, file):
+    subprocess.run([os.environ["PROGRAM"], "class", *arguments.split(), "-o", "set"], check=True, stdout=subprocess.DEVNULL)
+    return Path(f"set/{file}.html").read_text("utf-8")
+
+
+def chromium(html, action):
+    Path("shown.html").write_text(html, "utf-8")
+    options = ["--headless", "--no-sandbox", "--disable-gpu", "--user-data-dir=profile", action]
+    command = ["chromium", *options, Path("shown.html").resolve().as_uri()]
+    return subprocess.run(command, check=True, capture_output=True, text=True, timeout=120).stdout
+
+
+# These sets include hard 267, which has the tallest stack and the longest table.
 for paper, points in [("A4", (595, 842)), ("letter", (612, 792))]:
-    for file in ("sheets", "keys"):
+    for arguments, file, pages in [
+        ("easy medium hard --students 2 --first 267", "sheets", 6),
+        ("easy medium hard --students 2 --first 267", "keys", 6),
+        ("hard --students 2 --example 267", "sheets", 4),
+    ]:
         # This stands in for the choice of paper in the print dialog.
-        html = Path(f"set/{file}.html").read_text("utf-8").replace("<style>", f"<style>@page {{ size: {paper} }}")
-        name = f"{file}-{paper}"
-        Path(f"{name}.html").write_text(html, "utf-8")
-        options = ["--headless", "--no-sandbox", "--disable-gpu", "--user-data-dir=profile", f"--print-to-pdf={name}.pdf"]
-        subprocess.run(["chromium", *options, Path(f"{name}.html").resolve().as_uri()], check=True, capture_output=True, timeout=120)
+        html = saved_file(arguments, file).replace("<style>", f"<style>@page {{ size: {paper} }}")
+        pdf = Path(f"{file}-{pages}-{paper}.pdf")
+        chromium(html, f"--print-to-pdf={pdf}")
 
-        sizes = re.findall(rb"/MediaBox \[0 0 (\S+) (\S+)\]", Path(f"{name}.pdf").read_bytes())
-        assert [(round(float(width)), round(float(height))) for width, height in sizes] == [points] * 6, (name, sizes)
+        sizes = re.findall(rb"/MediaBox \[0 0 (\S+) (\S+)\]", pdf.read_bytes())
+        assert [(round(float(width)), round(float(height))) for width, height in sizes] == [points] * pages, (pdf, sizes)
+
+# This replaces the body with a list of each label, and of any other text within 4 pixels of it.
+measure = """<script>
+const isNear = (a, b) => a.left < b.right + 4 && b.left < a.right + 4 && a.top < b.bottom + 4 && b.top < a.bottom + 4;
+document.body.textContent = JSON.stringify([...document.querySelectorAll(".student")].map(label => [
+  label.textContent,
+  ...[...document.querySelectorAll("text")]
+    .filter(other => other != label && isNear(label.getBoundingClientRect(), other.getBoundingClientRect()))
+    .map(other => other.textContent),
+]));
+</script></body>"""
+
+# This example has the longest name, which runs beneath the label on its key.
+html = saved_file("medium --students 1 --example 9223372036854775807", "sheets").replace("</body>", measure)
+labels = json.loads(re.search("<body>(.*)</body>", chromium(html, "--dump-dom"), re.S)[1])
+assert labels == [["Worked example"], ["Worked example"], ["Student 1"]], labels
