@@ -17,6 +17,7 @@ A puzzle is two SVG pages, which fit A4 or US Letter and can be printed from a b
     tmp/main key easy 1 > key.svg
     tmp/main save hard --out tmp/class --first 11 --count 30
     tmp/main class easy medium hard --students 30 --out tmp/set > marking.txt
+    tmp/main class easy hard --students 30 --out tmp/set --example 900 > marking.txt
 
 `save` here saves hard-11-sheet.svg, hard-11-key.svg and so on to 40, replacing files of those names. A
 level and a number always give the same puzzle. The exit code is 2 for a wrong command line, and 1 if
@@ -28,6 +29,16 @@ It saves keys.html and sheets.html, which a browser prints one puzzle to a page.
 marking list, with every piece that each wrong choice puts off balance, highest first:
 
     student 1, easy 1: take C; A tips q right, p right; B tips q left, p left
+
+`--example NUMBER` adds a worked example, which is the puzzle with that number at the first level given.
+NUMBER is from 1 to 9223372036854775807, and doesn't count from `--first`. sheets.html then begins with
+the example's sheet and its key, each on its own page and labeled "Worked example". keys.html has no page
+for it, and the marking list begins with its line:
+
+    example, easy 900: take A; B tips r left, q left; C tips r left
+
+The example isn't a student, but it's in the set. So a student's number is passed over if its stack is
+the example's or mirrors it, since that key would give the answer away.
 
 A set that needs a number above 9223372036854775807 exits with 2, and saves nothing. The largest set,
 1,200 hard puzzles, takes about 5 seconds and 280 MB of memory, and its keys.html is 92 MB.
@@ -65,13 +76,18 @@ The search **checks each puzzle for more at run time**, and it's proved to retur
 - A balance point's text is the nearest hundredth, with a half rounded up. Rounding never moves a point
   that's a tenth of a step from an edge onto it or across it.
 - A class is dealt in order, a puzzle for each student and level, and each is the puzzle that its level
-  and number give alone.
-- No two puzzles in a set are the same or mirror images, and no number is passed over for another reason.
+  and number give alone. A worked example comes before them, and is the puzzle that the first level and
+  its own number give alone.
+- No two puzzles in a set, counting the example, are the same or mirror images, and no number is passed
+  over for another reason.
+- The only key that's drawn for sheets.html is the example's, and no student's stack is the same as that
+  one or mirrors it.
 - The pieces that are found for the marking list are exactly those that the choice puts off balance,
   highest first, each with its true side. Writing them out by name is only tested.
 
 The compiler also checks that the search and the dealing can't read a clock, a file or the system's random
-numbers, and that drawing a sheet or sheets.html never calls the code that weighs a load.
+numbers, that drawing a sheet never calls the code that weighs a load, and that making sheets.html only
+calls it to draw a key.
 
 The proofs cover calls that return, so they don't show that the search ends, or that nothing panics.
 They stop short of the pages, too: that each letter, figure and mark is put in the right place isn't
@@ -86,11 +102,14 @@ proved.
   is on a letter, and that nothing is painted over a balance point. The sheet's names and table have to
   match the key's, with rows 6 mm high, letters inside their pieces and no figure crowded. It reads
   coordinates and doesn't render, so it wouldn't notice other text that overlaps or is hard to read.
-- That a set's nth sheet, key and line go together. test/mark_class.py deals and marks three sets from the
-  sheets alone, including the largest. It checks that the files hold the single pages, with just the
-  student added, and that nothing around those changes from one set to another.
-- That a set prints one puzzle to a page on A4 and US Letter. test/print_pages.py counts the pages that
-  Chromium prints, and is skipped where that isn't installed. No other browser has been tried.
+- That the example's two pages and line come first, and that after those a set's nth sheet, key and line
+  go together. test/mark_class.py deals and marks six sets from the sheets alone, including the largest,
+  and three have an example. It checks that the files hold the single pages, with just the label added,
+  and that nothing around those changes from one set to another.
+- That a set prints one sheet or key to a page on A4 and US Letter, and that "Worked example" is clear of
+  other text. test/print_pages.py has Chromium print the pages and measure the label, and is skipped where
+  that isn't installed. No other browser has been tried. The pages need Helvetica, Arial or a font of the
+  same widths, such as Liberation Sans. In a wider one, the label and some other text overlap.
 - That nothing on a sheet changes with the weights but their own numbers, so that the drawing adds no
   hint. Some guesses still beat chance, as NOTES.md says.
 - That each letter is about as often the answer, which is counted for easy alone.
