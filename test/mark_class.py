@@ -56,6 +56,14 @@ def mark(sheet, pieces, choices):
     return "; ".join([f"take {answer}", *wrong])
 
 
+@cache
+def solve(level, puzzle):
+    """Returns a single sheet's stack, its mirror image and its marking."""
+    sheet = xml.fromstring(single_page(level, puzzle, "sheet"))
+    pieces, choices = read_sheet(sheet)
+    return *both_ways_round(pieces), mark(sheet, pieces, choices)
+
+
 def deal(levels, students, first, example):
     """Returns each puzzle's label, level, number and line, and why each number was passed over."""
     for level in set(levels):
@@ -65,10 +73,9 @@ def deal(levels, students, first, example):
     next_number, stacks, dealt, passed_over = dict.fromkeys(levels, first), set(), [], []
     if example:
         save_singles(levels[0], example, 1)
-        sheet = xml.fromstring(single_page(levels[0], example, "sheet"))
-        pieces, choices = read_sheet(sheet)
-        stacks.add(both_ways_round(pieces)[0])
-        line = f"example, {levels[0]} {example}: {mark(sheet, pieces, choices)}\n"
+        stack, _, marking = solve(levels[0], example)
+        stacks.add(stack)
+        line = f"example, {levels[0]} {example}: {marking}\n"
         dealt.append(("Worked example", levels[0], example, line))
 
     for student in range(1, students + 1):
@@ -76,14 +83,12 @@ def deal(levels, students, first, example):
             while True:
                 puzzle = next_number[level]
                 next_number[level] += 1
-                sheet = xml.fromstring(single_page(level, puzzle, "sheet"))
-                pieces, choices = read_sheet(sheet)
-                stack, mirrored = both_ways_round(pieces)
+                stack, mirrored, marking = solve(level, puzzle)
                 if stack not in stacks and mirrored not in stacks:
                     break
                 passed_over.append("same" if stack in stacks else "mirrored")
             stacks.add(stack)
-            line = f"student {student}, {level} {puzzle}: {mark(sheet, pieces, choices)}\n"
+            line = f"student {student}, {level} {puzzle}: {marking}\n"
             dealt.append((f"Student {student}", level, puzzle, line))
     return dealt, passed_over
 
