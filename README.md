@@ -61,7 +61,7 @@ against the torques about each edge, in exact whole numbers. It accepts a stack 
 - exactly one uncovered box can be taken with the rest still standing, and that box is the answer
 - no balance point is right on an edge, at any level, before or after any uncovered box is taken.
 
-The search **checks each puzzle for more at run time**, and it's proved to return none that fails:
+Each puzzle also has to pass **these checks at run time**, and it's proved that none is used unless it does:
 - every balance point is at least a tenth of a step from each edge, before and after any uncovered box
   is taken
 - nothing hangs over an uncovered box, so no two choices share a column
@@ -69,29 +69,30 @@ The search **checks each puzzle for more at run time**, and it's proved to retur
 - it ends by 25 on the ruler, is no taller than six boxes, and has at most nine pieces besides the choices.
 
 **These are proved outright:**
-- Boxes weigh 1 to 9 kg and are 2 steps wide, planks weigh 1 to 4 kg, and nothing is left of 1.
+- Boxes weigh 1 to 9 kg and are 2 steps wide, planks weigh 1 to 4 kg, and no piece reaches left of
+  1 on the ruler.
 - The list of choices has every uncovered box just once, from left to right, and nothing else.
-- The sums behind each balance point are right. The load that's found to tip does tip, on the side
-  that's given, and it's the highest that the removal put off balance.
+- The sums behind each balance point are right.
+- For a wrong choice, the piece that's found for the key is the highest that goes off balance. Those found
+  for the marking list are all that do and no others, highest first. Each tips to the side that's given.
 - A balance point's text is the nearest hundredth, with a half rounded up. Rounding never moves a point
   that's a tenth of a step from an edge onto it or across it.
 - A class is dealt in order, a puzzle for each student and level, and each is the puzzle that its level
   and number give alone. A worked example comes before them, and is the puzzle that the first level and
   its own number give alone.
 - No two puzzles in a set, counting the example, are the same or mirror images, and no number is passed
-  over for another reason.
-- The only key that's drawn for sheets.html is the example's, and no student's stack is the same as that
-  one or mirrors it.
-- The pieces that are found for the marking list are exactly those that the choice puts off balance,
-  highest first, each with its true side. Writing them out by name is only tested.
+  over for another reason. "The same" means that every piece has the same size, weight and place. So two
+  puzzles may differ in just one weight, and an easy example can come that close to a student's puzzle.
+- The only key that's drawn among a set's sheets is the example's.
 
 The compiler also checks that the search and the dealing can't read a clock, a file or the system's random
 numbers, that drawing a sheet never calls the code that weighs a load, and that making sheets.html only
 calls it to draw a key.
 
-The proofs cover calls that return, so they don't show that the search ends, or that nothing panics.
-They stop short of the pages, too: that each letter, figure and mark is put in the right place isn't
-proved.
+The proofs don't show that the search ends, that nothing panics, or that a set is refused only when its
+numbers run out. They also stop short of what's printed and saved. It's only tested that the pages and the
+marking list show the right letters, figures and marks, including the answer's letter, and that the sheets
+and the keys each go to the right file.
 
 **The rest is only tested:**
 - That the search finds a puzzle, and that a number keeps its puzzle from one version to the next.
