@@ -61,7 +61,7 @@ against the torques about each edge, in exact whole numbers. It accepts a stack 
 - exactly one uncovered box can be taken with the rest still standing, and that box is the answer
 - no balance point is right on an edge, at any level, before or after any uncovered box is taken.
 
-Each puzzle also has to pass **these checks at run time**, and it's proved that none is used unless it does:
+The search also makes **these checks at run time**, and it's proved to return only puzzles that pass:
 - every balance point is at least a tenth of a step from each edge, before and after any uncovered box
   is taken
 - nothing hangs over an uncovered box, so no two choices share a column
