@@ -39,3 +39,37 @@ None of these counts as a bug, since NOTES.md or README.md allows each one. The 
 4. **`class` saves through a link that `save` refuses.** If keys.html is a link to another file in the
    same folder, that file is replaced, and the exit code is 0. A link that leads out of the folder is
    refused. NOTES.md promises to refuse links only for `save`. Should `class` refuse them too?
+
+## 2027-01-09, at 6f3025d
+
+**No bug found.** This review looked where the one above didn't.
+
+### What I tried
+- The key's marks, for the first 4,000 puzzles of each level. They pass test/solve_sheets.py's checks of the
+  picture, which the gate runs on 100. By my own checks, no tilted load runs into another piece, no two
+  triangles overlap, and no piece is painted over a mark or a letter. In 2,000 each of medium and hard, the
+  tilt moved a mark by at most 0.51 of a step, as NOTES.md says.
+- 180 sets of 1,200, with numbers from 1, across 2^31, 2^32, 2^53 and 2^62, and at random. None panicked,
+  and the slowest took 7 s. An answer's letter says nothing about the next three numbers', or about
+  another level's.
+- The tickets' "as before" rules, against builds of older commits. Without `--example`, three sets and 900
+  saved puzzles are byte for byte those of 645d205. Those 900 have the pieces and answers of 3641b38.
+- Printing in Chromium. A single SVG prints at full size on one US Letter page. The largest set, with an
+  example, prints as 1,202 pages of sheets in 40 s, and 1,200 of keys in 2 minutes.
+- Options that are repeated, joined, shortened or among the levels, and an `--out` that's empty, `-` or not
+  UTF-8. A private keys.html stays private when it's replaced. A signal during its save leaves the old
+  files whole, and a hidden part file that the next run removes. A locked folder is waited for, and a slow
+  pipe gets the whole page. `save --count 10000` takes 6 s and 13 MB.
+
+### For the owner to decide
+Neither counts as a bug, since NOTES.md allows each one. The four questions above still stand.
+
+1. **In medium, a stack's shape nearly settles its answer, whatever the weights.** This widens question 1
+   above. Among the first 3,000, 234 pairs have the same pieces in the same places, and 225 of those have the
+   same answer. With `class medium --students 30 --out set --example 499`, student 1's stack is the example's
+   with other weights, and both answers are B. So it is with example 42 and student 21, where both are D.
+   It's rare: for that class, only those two of the numbers from 31 to 1,000 do this, mirror images aside.
+   Rule 8 requires it. Should a student's number be passed over if it has the example's shape?
+2. **One guess does better than those that NOTES.md lists, and needs no weights.** In 980 of the first 3,000
+   easy puzzles, just one choice stands on another box, and in 71% of those it's the answer, as A is in easy
+   900. It's settled that a guess may beat chance, but was that meant to go this far?
