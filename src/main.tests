@@ -244,6 +244,73 @@ test "`class` passes over the example, so sheets.html has no student's key" with
   })
 }
 
+test "`class` passes over the example's stack with other weights" with scenarios {
+  with_tool(() => {
+    expect_list(
+      "class easy --students 3 --out set --first 19 --example 860",
+      """
+        example, easy 860: take C; A tips q right; B tips q right
+        student 1, easy 19: take C; A tips q right, p right; B tips q left
+        student 2, easy 21: take A; B tips r right, q right; C tips r left
+        student 3, easy 22: take C; A tips q right; B tips q right
+        """,
+    )
+    expect_list(
+      "class medium easy --students 2 --out set --example 499",
+      """
+        example, medium 499: take B; A tips t right; C tips q left, p left; D tips r left, q left, p left
+        student 1, medium 2: take C; A tips q right, p right; B tips s left, r left; D tips q left
+        student 1, easy 1: take C; A tips q right, p right; B tips q left, p left
+        student 2, medium 3: take C; A tips q right, p right; B tips s left, r left, q right, p right; D tips q left, p left
+        student 2, easy 2: take A; B tips r left; C tips r left
+        """,
+    )
+  })
+}
+
+test "`class` passes over the example's shape in a mirror image, and with another answer"
+    with scenarios {
+  with_tool(() => {
+    expect_list(
+      "class easy --students 2 --out set --example 582",
+      """
+        example, easy 582: take A; B tips q right, p right; C tips q left
+        student 1, easy 2: take A; B tips r left; C tips r left
+        student 2, easy 3: take C; A tips q right; B tips q right
+        """,
+    )
+    expect_list(
+      "class hard --students 2 --out set --first 121 --example 92",
+      """
+        example, hard 92: take D; A tips s right, r right, q right, p right; B tips q right, p right; C tips s left, r left; E tips u left, t left
+        student 1, hard 121: take E; A tips q right, p right; B tips q right, p right; C tips s right, r right; D tips u left, t left
+        student 2, hard 123: take D; A tips q right, p right; B tips s right, r right; C tips t left, s left; E tips v left, q left, p left
+        """,
+    )
+    expect_list(
+      "class easy easy --students 1 --out set --first 159 --example 860",
+      """
+        example, easy 860: take C; A tips q right; B tips q right
+        student 1, easy 159: take A; B tips q right; C tips q left
+        student 1, easy 162: take B; A tips q right, p right; C tips q left
+        """,
+    )
+  })
+}
+
+test "students may share a shape that isn't the example's" with scenarios {
+  with_tool(() => {
+    expect_list(
+      "class easy --students 2 --out set --first 160 --example 900",
+      """
+        example, easy 900: take A; B tips r left, q left; C tips r left
+        student 1, easy 160: take A; B tips q left, p left; C tips q left, p left
+        student 2, easy 161: take C; A tips q right; B tips q right
+        """,
+    )
+  })
+}
+
 test "`class --help` describes --example" with scenarios {
   with_tool(() => {
     help = run_command("class --help").stdout
@@ -265,6 +332,7 @@ test "a wrong `class` line says why, saves and prints nothing, and exits with 2"
   with_tool(() => {
     for (arguments, reason) in [
       ("easy easy --students 1 --out set --first 9223372036854775807", "too large"),
+      ("easy --students 1 --out set --first 9223372036854775807 --example 90", "too large"),
       ("easy --students 201 --out set", "students"),
       ("easy --students 0 --out set", "students"),
       ("easy --out set", "students"),
