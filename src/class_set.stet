@@ -1,7 +1,7 @@
 // What the teacher gets for a class: a file of sheets, a file of keys, and the marking list.
 import markup
 import ./balance
-import ./dealing { Handout, has_no_repeats }
+import ./dealing { Handout, has_no_give_away, has_no_repeats }
 import ./key
 import ./levels { name_of }
 import ./likeness { are_alike }
@@ -10,7 +10,7 @@ import ./sheet
 
 // The worked example's key follows its sheet here, where the class will see it.
 pub fn sheets(set: [Handout]) -> Text {
-  proved require has_no_repeats(set)
+  proved require has_no_repeats(set), has_no_give_away(set)
 
   // Only a key weighs a load, and the only key is the example's.
   claim never uses balance.load_on except [key.draw]
@@ -18,10 +18,10 @@ pub fn sheets(set: [Handout]) -> Text {
     any handout in set { handout.role == :example and handout.puzzle == shown }
   }
 
-  // So no student is shown the key to their own stack, or to its mirror image.
+  // So no student is shown the key to a stack of the same shape as their own.
   claim before key.draw(shown, _, _) {
     every handout in set {
-      handout.role == :example or not are_alike(shown.stack, handout.puzzle.stack)
+      handout.role == :example or not are_alike(shown.stack, handout.puzzle.stack, :shape)
     }
   }
 

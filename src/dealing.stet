@@ -39,7 +39,11 @@ pub fn deal(levels: [Level], students: Size, first: Int, example: Int? = none) -
   // No puzzle is like an earlier one.
   claim if succeeds { has_no_repeats(result) }
 
-  // Every lower number of a student's level is, so none was passed over for another reason.
+  // The example's key gives no student a hint.
+  claim if succeeds { has_no_give_away(result) }
+
+  // Every lower number of a student's level is a repeat, so none was passed over for another
+  // reason.
   claim if succeeds {
     every at, handout in result {
       handout.role == :example or every lower in first..handout.number {
@@ -114,6 +118,17 @@ pub spec fn has_no_repeats(set: [Handout]) -> Bool {
   every at, handout in set { not is_dealt_before(set, at, handout.puzzle.stack) }
 }
 
+// No student's stack has the shape of an example's, whatever the two weigh.
+pub spec fn has_no_give_away(set: [Handout]) -> Bool {
+  every shown in set {
+    shown.role != :example or every handout in set {
+      handout.role == :example or not are_alike(shown.puzzle.stack, handout.puzzle.stack, :shape)
+    }
+  }
+}
+
 spec fn is_dealt_before(set: [Handout], at: Int, stack: Stack) -> Bool {
-  any earlier, handout in set { earlier < at and are_alike(handout.puzzle.stack, stack) }
+  any earlier, handout in set {
+    earlier < at and are_alike(handout.puzzle.stack, stack, :shape_and_weights)
+  }
 }

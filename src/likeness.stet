@@ -1,15 +1,18 @@
 // Decides whether two stacks would be the same puzzle to a student.
 import ./stack { Piece, Stack }
 
+// What has to match for two stacks to be alike. A shape is the pieces' kinds, sizes and places.
+pub type Likeness = shape | shape_and_weights
+
 // Returns whether the stacks are the same, or are each other's left-to-right mirror images. The
 // order in which they list their pieces doesn't matter.
 pub fn is_repeat(a: Stack, b: Stack) -> Bool {
-  claim result == are_alike(a, b)
+  claim result == are_alike(a, b, :shape_and_weights)
 
   // Each has just one piece on the ground, so a mirror could only be halfway between those.
   span = a.pieces[0].center + b.pieces[0].center
   prove every other: Int {
-    if is_mirrored_in(a, b, other) { other == span }
+    if is_mirrored_in(a, b, other, :shape_and_weights) { other == span }
   } by {
     only_the_first_is_on_the_ground(b)
   }
@@ -19,13 +22,13 @@ pub fn is_repeat(a: Stack, b: Stack) -> Bool {
 }
 
 fn has_copy(stack: Stack, original: Stack) -> Bool {
-  claim result == is_copied_in(original, stack)
+  claim result == is_copied_in(original, stack, :shape_and_weights)
 
   original.pieces.all(piece => has_twin(stack, piece, piece.center))
 }
 
 fn has_mirror_image(stack: Stack, original: Stack, span: Int) -> Bool {
-  claim result == is_mirrored_in(original, stack, span)
+  claim result == is_mirrored_in(original, stack, span, :shape_and_weights)
 
   original.pieces.all(piece => has_twin(stack, piece, span - piece.center))
 }
@@ -41,32 +44,35 @@ fn has_twin(stack: Stack, piece: Piece, center: Int) -> Bool {
   })
 }
 
-pub spec fn are_alike(a: Stack, b: Stack) -> Bool {
-  (is_copied_in(a, b) and is_copied_in(b, a))
-    or any span: Int { is_mirrored_in(a, b, span) and is_mirrored_in(b, a, span) }
+pub spec fn are_alike(a: Stack, b: Stack, likeness: Likeness) -> Bool {
+  (is_copied_in(a, b, likeness) and is_copied_in(b, a, likeness)) or any span: Int {
+    is_mirrored_in(a, b, span, likeness) and is_mirrored_in(b, a, span, likeness)
+  }
 }
 
-spec fn is_copied_in(a: Stack, b: Stack) -> Bool {
+spec fn is_copied_in(a: Stack, b: Stack, likeness: Likeness) -> Bool {
   every piece in a.pieces {
     any twin in b.pieces {
-      are_twins(piece, twin) and twin.left() == piece.left() and twin.right() == piece.right()
+      are_twins(piece, twin, likeness)
+        and twin.left() == piece.left()
+        and twin.right() == piece.right()
     }
   }
 }
 
 // The mirror stands at half of `span`.
-spec fn is_mirrored_in(a: Stack, b: Stack, span: Int) -> Bool {
+spec fn is_mirrored_in(a: Stack, b: Stack, span: Int, likeness: Likeness) -> Bool {
   every piece in a.pieces {
     any twin in b.pieces {
-      are_twins(piece, twin)
+      are_twins(piece, twin, likeness)
         and twin.left() == span - piece.right()
         and twin.right() == span - piece.left()
     }
   }
 }
 
-spec fn are_twins(a: Piece, b: Piece) -> Bool {
-  a.kind == b.kind and a.weight == b.weight and a.bottom == b.bottom
+spec fn are_twins(a: Piece, b: Piece, likeness: Likeness) -> Bool {
+  a.kind == b.kind and a.bottom == b.bottom and (likeness == :shape or a.weight == b.weight)
 }
 
 proof fn only_the_first_is_on_the_ground(stack: Stack) {

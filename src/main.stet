@@ -2,7 +2,7 @@
 import cli
 import io
 import ./class_set
-import ./dealing { Handout, OutOfNumbers, deal, has_no_repeats }
+import ./dealing { Handout, OutOfNumbers, deal, has_no_give_away, has_no_repeats }
 import ./key
 import ./levels { Level, make_puzzle, name_of }
 import ./sheet
@@ -47,7 +47,7 @@ fn save_puzzle(folder: Path, level: Level, number: Number) {
 }
 
 fn save_class_set(folder: Path, set: [Handout]) {
-  proved require has_no_repeats(set)
+  proved require has_no_repeats(set), has_no_give_away(set)
 
   keys = class_set.keys(set)
   sheets = class_set.sheets(set)

@@ -37,6 +37,10 @@ def both_ways_round(pieces):
     )
 
 
+def shape_of(stack):
+    return frozenset((kind, *place) for kind, _weight, *place in stack)
+
+
 def mark(sheet, pieces, choices):
     """Returns what a puzzle's line should say, with the names that the student sees."""
 
@@ -71,10 +75,11 @@ def deal(levels, students, first, example):
         save_singles(level, first, with_spares)
 
     next_number, stacks, dealt, passed_over = dict.fromkeys(levels, first), set(), [], []
+    shown_shape = None
     if example:
         save_singles(levels[0], example, 1)
         stack, _, marking = solve(levels[0], example)
-        stacks.add(stack)
+        shown_shape = shape_of(stack)
         line = f"example, {levels[0]} {example}: {marking}\n"
         dealt.append(("Worked example", levels[0], example, line))
 
@@ -84,9 +89,12 @@ def deal(levels, students, first, example):
                 puzzle = next_number[level]
                 next_number[level] += 1
                 stack, mirrored, marking = solve(level, puzzle)
-                if stack not in stacks and mirrored not in stacks:
+                if stack in stacks or mirrored in stacks:
+                    passed_over.append("same" if stack in stacks else "mirrored")
+                elif shown_shape in (shape_of(stack), shape_of(mirrored)):
+                    passed_over.append("shape" if shown_shape == shape_of(stack) else "mirrored shape")
+                else:
                     break
-                passed_over.append("same" if stack in stacks else "mirrored")
             stacks.add(stack)
             line = f"student {student}, {level} {puzzle}: {marking}\n"
             dealt.append((f"Student {student}", level, puzzle, line))
@@ -111,6 +119,7 @@ for levels, students, first, example in [
     (["hard"] * 6, 200, 1, None),
     (["easy", "medium"], 5, 5253, 5252),  # In these two, the first number's stack is like the example's.
     (["easy", "hard", "easy"], 5, 42465, 42464),
+    (["easy"] * 3, 60, 1, 860),  # Several of these have the example's shape, with other weights.
     (["hard"] * 6, 200, 1, 600),  # This is the largest and slowest.
 ]:
     options = ["--example", example] if example else []
@@ -126,7 +135,7 @@ for levels, students, first, example in [
     reasons.update(passed_over)
     print(*levels, f"for {students}: passed over {len(passed_over)}", *options)
 
-assert reasons == {"same", "mirrored"}
+assert reasons == {"same", "mirrored", "shape", "mirrored shape"}
 
 # What's around the pages is the same for every set, so it can't hold an answer.
 [around] = surroundings
