@@ -1,10 +1,7 @@
 # Notes
 
 ## Open questions about the spec
-- What should `class` do when a student would be dealt the worked example, or its mirror image? The ticket
-  doesn't say, and the example's key would give that student the answer, against rules 8 and 10. For now
-  the example counts as already in the set, so that number is passed over like any other repeat: with
-  `--example 1`, student 1 gets puzzle 2. The other choice is to refuse such a command line.
+None.
 
 ## Rules that must always hold
 1. Every piece rests on just one support, and touches nothing else but what rests on it.
@@ -14,8 +11,8 @@
 5. The key's balance points are right, and each wrong choice tips where the key says it does.
 6. The sheet shows all that a student needs to work out the answer, and doesn't give it away.
 7. The same level and number always make the same puzzle, in a set or alone, so a key matches its sheet.
-8. No two puzzles in a class set, counting its worked example, are the same or mirror images, and no
-   number is passed over for any other reason.
+8. No two puzzles in a class set are the same or mirror images, and no student's has the worked example's
+   shape. No number is passed over for any other reason.
 9. After any worked example, a set's nth sheet, key and line are of the same student and puzzle. A line
    names exactly the pieces that each wrong choice puts off balance, each with its true side.
 10. Nothing in sheets.html, seen or unseen, tells the answer to a student's puzzle. The only key in it is
@@ -23,7 +20,7 @@
 11. The worked example's sheet, key and line are all of the puzzle that its level and number give alone.
 
 ## Other rules that a user would notice
-The owner has settled these four:
+The owner has settled these five:
 - Planks have weight, and the sheet shows it.
 - The edge rule covers each removal of one uncovered box from the starting stack, right or wrong, and
   every level, even beneath one that has already tipped.
@@ -31,6 +28,9 @@ The owner has settled these four:
   They may go opposite ways, as with D in hard 2. A student who names any of them is right.
 - A guess may beat chance. The lightest box is the answer in 57% of easy puzzles, and the lowest in 45% of
   medium and 41% of hard ones. In those two levels, a strictly lightest box is never the answer.
+  In easy, when just one choice stands on another box, it's the answer 71% of the time.
+- A number that clashes with the worked example is passed over, and the command isn't refused. With
+  `--example 1`, student 1 gets puzzle 2.
 
 The rest:
 - Every piece is uniform and an even number of steps wide, so its weight acts on a grid line.

@@ -37,8 +37,9 @@ for it, and the marking list begins with its line:
 
     example, easy 900: take A; B tips r left, q left; C tips r left
 
-The example isn't a student, but it's in the set. So a student's number is passed over if its stack is
-the example's or mirrors it, since that key would give the answer away.
+A student's number is also passed over if its stack has the example's shape, since that key could give the
+answer away. Two stacks have the same shape if their pieces have the same kinds, sizes and places, directly
+or as mirror images, whatever they weigh. Students may share a shape, so long as some weight differs.
 
 A set that needs a number above 9223372036854775807 exits with 2, and saves nothing. The largest set,
 1,200 hard puzzles, takes about 5 seconds and 280 MB of memory, and its keys.html is 92 MB.
@@ -80,9 +81,9 @@ The search also makes **these checks at run time**, and it's proved to return on
 - A class is dealt in order, a puzzle for each student and level, and each is the puzzle that its level
   and number give alone. A worked example comes before them, and is the puzzle that the first level and
   its own number give alone.
-- No two puzzles in a set, counting the example, are the same or mirror images, and no number is passed
-  over for another reason. "The same" means that every piece has the same size, weight and place. So two
-  puzzles may differ in just one weight, and an easy example can come that close to a student's puzzle.
+- No two puzzles in a set are the same or mirror images, no student's has the example's shape, and no
+  number is passed over for another reason. "The same" means that every piece has the same kind, size,
+  weight and place. So two students' puzzles may differ in just one weight.
 - The only key that's drawn among a set's sheets is the example's.
 
 The compiler also checks that the search and the dealing can't read a clock, a file or the system's random
@@ -104,8 +105,8 @@ and the keys each go to the right file.
   match the key's, with rows 6 mm high, letters inside their pieces and no figure crowded. It reads
   coordinates and doesn't render, so it wouldn't notice other text that overlaps or is hard to read.
 - That the example's two pages and line come first, and that after those a set's nth sheet, key and line
-  go together. test/mark_class.py deals and marks six sets from the sheets alone, including the largest,
-  and three have an example. It checks that the files hold the single pages, with just the label added,
+  go together. test/mark_class.py deals and marks seven sets from the sheets alone, including the largest,
+  and four have an example. It checks that the files hold the single pages, with just the label added,
   and that nothing around those changes from one set to another.
 - That a set prints one sheet or key to a page on A4 and US Letter, and that "Worked example" is clear of
   other text. test/print_pages.py has Chromium print the pages and measure the label, and is skipped where
@@ -122,7 +123,7 @@ and the keys each go to the right file.
 |-|-|
 | stack, balance, puzzle | the proved rules: a stack's shape, its physics, and what makes it a puzzle |
 | builder, levels | random stacks, and the search for one that suits a level |
-| likeness, dealing | which stacks are repeats, and who gets which puzzle |
+| likeness, dealing | which stacks are alike, and who gets which puzzle |
 | names, picture, sheet, key | the drawing |
 | class_set | a class's two files and its marking list |
 | main | the command line |

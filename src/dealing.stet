@@ -1,6 +1,6 @@
-// Deals a class its puzzles, so that no two are alike.
+// Deals a class its puzzles, so that no two are the same, and none looks like the worked example.
 import ./levels { Level, make_puzzle }
-import ./likeness { are_alike, is_repeat }
+import ./likeness { are_alike, is_like }
 import ./puzzle { Puzzle }
 import ./stack { Stack }
 
@@ -14,7 +14,7 @@ pub data Handout { role: Role, level: Level, number: Int, puzzle: Puzzle }
 pub type OutOfNumbers {}
 
 // Gives each student in turn one puzzle for each of the levels. Any worked example is dealt before
-// those, so that no student gets a puzzle whose key the class has seen.
+// those, so that no student gets a stack whose shape the class has seen solved.
 pub fn deal(levels: [Level], students: Size, first: Int, example: Int? = none) -> List<Handout>
     uses nothing {
   require example is none or levels.size > 0
@@ -36,18 +36,17 @@ pub fn deal(levels: [Level], students: Size, first: Int, example: Int? = none) -
     }
   }
 
-  // No puzzle is like an earlier one.
+  // No puzzle repeats an earlier one.
   claim if succeeds { has_no_repeats(result) }
 
   // The example's key gives no student a hint.
   claim if succeeds { has_no_give_away(result) }
 
-  // Every lower number of a student's level is a repeat, so none was passed over for another
-  // reason.
+  // No number was passed over for another reason.
   claim if succeeds {
     every at, handout in result {
       handout.role == :example or every lower in first..handout.number {
-        is_dealt_before(result, at, make_puzzle(handout.level, lower).stack)
+        is_ruled_out(result, at, make_puzzle(handout.level, lower).stack)
       }
     }
   }
@@ -61,7 +60,7 @@ pub fn deal(levels: [Level], students: Size, first: Int, example: Int? = none) -
   for at in 0..students * levels.size {
     invariant every place, handout in set {
       handout.role == :example or every lower in first..handout.number {
-        is_dealt_before(set, place, make_puzzle(handout.level, lower).stack)
+        is_ruled_out(set, place, make_puzzle(handout.level, lower).stack)
       }
     }
 
@@ -75,7 +74,7 @@ fn next_handout(set: [Handout], student: Int, level: Level, first: Int) -> Hando
   proved require every handout in set {
     if handout.role != :example {
       handout.number >= first and every used in first..=handout.number {
-        is_dealt_before(set, set.size, make_puzzle(handout.level, used).stack)
+        is_ruled_out(set, set.size, make_puzzle(handout.level, used).stack)
       }
     }
   }
@@ -85,13 +84,13 @@ fn next_handout(set: [Handout], student: Int, level: Level, first: Int) -> Hando
       and result.level == level
       and result.number >= first
       and result.puzzle == make_puzzle(level, result.number)
-      and not is_dealt_before(set, set.size, result.puzzle.stack)
+      and not is_ruled_out(set, set.size, result.puzzle.stack)
   }
 
-  // It only passes over repeats, and only fails if there's nothing else left.
+  // It only passes over what's ruled out, and only fails if there's nothing else left.
   claim every lower: Int {
     if first <= lower and (fails or lower < result.number) {
-      is_dealt_before(set, set.size, make_puzzle(level, lower).stack)
+      is_ruled_out(set, set.size, make_puzzle(level, lower).stack)
     }
   }
 
@@ -100,11 +99,11 @@ fn next_handout(set: [Handout], student: Int, level: Level, first: Int) -> Hando
   var number = if latest is some(handout) { number_after(handout.number) } else { first }
   loop {
     invariant every lower in first..number {
-      is_dealt_before(set, set.size, make_puzzle(level, lower).stack)
+      is_ruled_out(set, set.size, make_puzzle(level, lower).stack)
     }
 
     puzzle = make_puzzle(level, number)
-    if not set.any(earlier => is_repeat(earlier.puzzle.stack, puzzle.stack)) {
+    if not set.any(earlier => earlier.rules_out(puzzle.stack)) {
       return Handout { role: :student(student), level, number, puzzle }
     }
 
@@ -112,10 +111,24 @@ fn next_handout(set: [Handout], student: Int, level: Level, first: Int) -> Hando
   }
 }
 
+// Stacks of one shape often share their answer, so the example's key would be a hint for them all.
+fn Handout.rules_out(self, stack: Stack) -> Bool {
+  claim result
+    == (are_alike(@puzzle.stack, stack, :shape_and_weights)
+      or (@role == :example and are_alike(@puzzle.stack, stack, :shape)))
+
+  proof likeness.a_repeat_has_the_same_shape(@puzzle.stack, stack)
+  is_like(@puzzle.stack, stack, if @role == :example { :shape } else { :shape_and_weights })
+}
+
 fn number_after(number: Int) -> Int { number.checked_add(1) else fail OutOfNumbers {} }
 
 pub spec fn has_no_repeats(set: [Handout]) -> Bool {
-  every at, handout in set { not is_dealt_before(set, at, handout.puzzle.stack) }
+  every at, handout in set {
+    every earlier in 0..at {
+      not are_alike(set[earlier].puzzle.stack, handout.puzzle.stack, :shape_and_weights)
+    }
+  }
 }
 
 // No student's stack has the shape of an example's, whatever the two weigh.
@@ -127,8 +140,11 @@ pub spec fn has_no_give_away(set: [Handout]) -> Bool {
   }
 }
 
-spec fn is_dealt_before(set: [Handout], at: Int, stack: Stack) -> Bool {
+// The stack repeats one that was dealt before `at`, or has the shape of an example among those.
+spec fn is_ruled_out(set: [Handout], at: Int, stack: Stack) -> Bool {
   any earlier, handout in set {
-    earlier < at and are_alike(handout.puzzle.stack, stack, :shape_and_weights)
+    earlier < at
+      and (are_alike(handout.puzzle.stack, stack, :shape_and_weights)
+        or (handout.role == :example and are_alike(handout.puzzle.stack, stack, :shape)))
   }
 }

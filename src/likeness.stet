@@ -1,46 +1,46 @@
-// Decides whether two stacks would be the same puzzle to a student.
+// Decides whether two stacks are the same puzzle, or just look the same.
 import ./stack { Piece, Stack }
 
 // What has to match for two stacks to be alike. A shape is the pieces' kinds, sizes and places.
 pub type Likeness = shape | shape_and_weights
 
-// Returns whether the stacks are the same, or are each other's left-to-right mirror images. The
-// order in which they list their pieces doesn't matter.
-pub fn is_repeat(a: Stack, b: Stack) -> Bool {
-  claim result == are_alike(a, b, :shape_and_weights)
+// Returns whether the stacks match, directly or as left-to-right mirror images. The order in which
+// they list their pieces doesn't matter.
+pub fn is_like(a: Stack, b: Stack, likeness: Likeness) -> Bool {
+  claim result == are_alike(a, b, likeness)
 
   // Each has just one piece on the ground, so a mirror could only be halfway between those.
   span = a.pieces[0].center + b.pieces[0].center
   prove every other: Int {
-    if is_mirrored_in(a, b, other, :shape_and_weights) { other == span }
+    if is_mirrored_in(a, b, other, likeness) { other == span }
   } by {
     only_the_first_is_on_the_ground(b)
   }
 
-  (has_copy(b, a) and has_copy(a, b))
-    or (has_mirror_image(b, a, span) and has_mirror_image(a, b, span))
+  (has_copy(b, a, likeness) and has_copy(a, b, likeness))
+    or (has_mirror_image(b, a, span, likeness) and has_mirror_image(a, b, span, likeness))
 }
 
-fn has_copy(stack: Stack, original: Stack) -> Bool {
-  claim result == is_copied_in(original, stack, :shape_and_weights)
+fn has_copy(stack: Stack, original: Stack, likeness: Likeness) -> Bool {
+  claim result == is_copied_in(original, stack, likeness)
 
-  original.pieces.all(piece => has_twin(stack, piece, piece.center))
+  original.pieces.all(piece => has_twin(stack, piece, piece.center, likeness))
 }
 
-fn has_mirror_image(stack: Stack, original: Stack, span: Int) -> Bool {
-  claim result == is_mirrored_in(original, stack, span, :shape_and_weights)
+fn has_mirror_image(stack: Stack, original: Stack, span: Int, likeness: Likeness) -> Bool {
+  claim result == is_mirrored_in(original, stack, span, likeness)
 
-  original.pieces.all(piece => has_twin(stack, piece, span - piece.center))
+  original.pieces.all(piece => has_twin(stack, piece, span - piece.center, likeness))
 }
 
-// Returns whether the stack has a piece just like this one, on the same row, with the given center.
-fn has_twin(stack: Stack, piece: Piece, center: Int) -> Bool {
+// Returns whether the stack has a piece like this one, on the same row, with the given center.
+fn has_twin(stack: Stack, piece: Piece, center: Int, likeness: Likeness) -> Bool {
   stack.pieces.any(twin => {
     twin.center == center
       and twin.bottom == piece.bottom
       and twin.kind == piece.kind
       and twin.half_width == piece.half_width
-      and twin.weight == piece.weight
+      and (likeness == :shape or twin.weight == piece.weight)
   })
 }
 
@@ -73,6 +73,10 @@ spec fn is_mirrored_in(a: Stack, b: Stack, span: Int, likeness: Likeness) -> Boo
 
 spec fn are_twins(a: Piece, b: Piece, likeness: Likeness) -> Bool {
   a.kind == b.kind and a.bottom == b.bottom and (likeness == :shape or a.weight == b.weight)
+}
+
+pub proof fn a_repeat_has_the_same_shape(a: Stack, b: Stack) {
+  claim if are_alike(a, b, :shape_and_weights) { are_alike(a, b, :shape) }
 }
 
 proof fn only_the_first_is_on_the_ground(stack: Stack) {

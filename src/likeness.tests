@@ -11,6 +11,8 @@ fn turned_seesaw(left: Int, middle: Int, right: Int) -> Stack {
   ])
 }
 
+fn is_repeat(a: Stack, b: Stack) -> Bool { is_like(a, b, :shape_and_weights) }
+
 test "a stack repeats itself, however its pieces are listed" {
   stack = seesaw(2, 1, 3)
   expect is_repeat(stack, stack)
@@ -23,10 +25,16 @@ test "a mirror image is a repeat only if the weights are mirrored too" {
   expect not is_repeat(seesaw(2, 1, 3), seesaw(3, 1, 2))
 }
 
-test "one other weight, place, width or piece makes a new stack" {
+test "a shape is the same whatever it weighs, directly or as a mirror image" {
+  expect is_like(seesaw(2, 1, 3), seesaw(3, 1, 2), :shape)
+  expect is_like(seesaw(2, 1, 3), turned_seesaw(2, 1, 3), :shape)
+}
+
+test "one other weight, place, width or piece makes a new stack, and all but a weight a new shape" {
   stack = seesaw(2, 1, 3)
   var pieces = copy stack.pieces
-  match each(0..4) {
+  change = each(0..4)
+  match change {
     0 => pieces[0].weight += 1
     1 => pieces[3].center -= 1
     2 => pieces[1].half_width += 1
@@ -34,4 +42,6 @@ test "one other weight, place, width or piece makes a new stack" {
   }
 
   expect not is_repeat(stack, built(pieces)) and not is_repeat(built(pieces), stack)
+  expect is_like(stack, built(pieces), :shape) == (change == 0)
+  expect is_like(built(pieces), stack, :shape) == (change == 0)
 }

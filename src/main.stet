@@ -30,7 +30,7 @@ data Class {
   out: cli.File,       // the folder to save keys.html and sheets.html in
   first: Number = 1,   // the number that each level counts up from
   // begin sheets.html with this puzzle of the first LEVEL and its key, as a worked example. No
-  // student gets it
+  // student gets a stack of its shape
   example: Number?,
 }
 
