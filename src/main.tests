@@ -1,5 +1,8 @@
 // These tests run the real main on a simulated machine.
-import server/scenarios { CommandResult, check_concurrent, read_file, run_command, write_file }
+import file_details
+import server/scenarios {
+  CommandResult, check_concurrent, main_host, read_file, run_command, write_file,
+}
 
 fn with_tool(scene: fn()) { scenarios.run(main, autostart: false, scene) }
 
@@ -362,6 +365,37 @@ test "`class` saves the keys first, and prints no list unless both are saved" wi
     expect printed.stderr.starts_with("which-box-can-go: ")
     expect (read_file("set/keys.html") is not none) == in_the_way.contains("sheets")
     expect read_file("set/sheets.html") is none
+  })
+}
+
+fn make_link(at: Path, to: Path) {
+  main_host().run_function(() => {
+    file_details.make_symlink(to, at) catch e { panic("the link can't be made: {e}") }
+  })
+}
+
+// The command exits with 1, names the file and prints no list.
+fn expect_refused(arguments: Str, name: Str) {
+  printed = run_command(arguments)
+  expect printed.exit_code == 1 and printed.stdout == ""
+  expect printed.stderr.starts_with("which-box-can-go: ") and printed.stderr.contains("set/{name}")
+}
+
+test "`class` doesn't save the keys over a file that keys.html links to" with scenarios {
+  with_tool(() => {
+    write_file("set/notes.txt", "my notes")
+    make_link("set/keys.html", to: "notes.txt")
+    expect_refused("class easy --students 1 --out set", "keys.html")
+    expect read_file("set/notes.txt") == "my notes"
+  })
+}
+
+test "`class` doesn't save the sheets over the keys" with scenarios {
+  with_tool(() => {
+    write_file("set/keys.html", "the old keys")
+    make_link("set/sheets.html", to: "keys.html")
+    expect_refused("class easy --students 1 --out set", "sheets.html")
+    expect read_file("set/keys.html") == "the old keys"
   })
 }
 
