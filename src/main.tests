@@ -399,6 +399,49 @@ test "`class` doesn't save the sheets over the keys" with scenarios {
   })
 }
 
+// Every file's contents, and what each name in the folder "set" is.
+fn all_files() -> (Map<Text, List<u8>>, List<(Text, io.Stat)>) {
+  entries = main_host().run_function(() => {
+    io.Folder.open_to_read("set").list() catch e { panic("the folder can't be listed: {e}") }
+  })
+
+  (main_host().edit_disk(disk => disk.files), entries.map(entry => (entry.name, entry.stat)))
+}
+
+test "no command changes a file if a link has its page's name, wherever that leads" with scenarios {
+  with_tool(() => {
+    (arguments, name) = each(
+      ("class easy --students 1 --out set", "keys.html"),
+      ("class easy --students 1 --out set", "sheets.html"),
+      ("save easy --out set", "easy-1-key.svg"),
+    )
+    for file in ["set/notes.txt", "set/folder/notes.txt", "outside.txt"] { write_file(file, "old") }
+    if each(true, false) {
+      for page in ["keys.html", "sheets.html"] {
+        if page != name { write_file("set/{page}", "old") }
+      }
+    }
+
+    targets: List<Path> = [
+      "notes.txt", "keys.html", "sheets.html", "folder", "nowhere", "../outside.txt", "/dev/null",
+    ]
+    make_link("set/{name}", to: targets[each(0..targets.size)])
+    before = all_files()
+    expect_refused(arguments, name)
+    expect all_files() == before
+  })
+}
+
+test "the folder itself may be a link" with scenarios {
+  with_tool(() => {
+    write_file("term/keys.html", "the old keys")
+    make_link("set", to: "term")
+    expect run_command("class easy --students 1 --out set").exit_code == 0
+    expect read_file("term/keys.html") == class_set.keys(deal([:easy], 1, 1))
+    expect read_file("term/sheets.html") == class_set.sheets(deal([:easy], 1, 1))
+  })
+}
+
 test "two sets that are saved to one folder at once leave matching files" with scenarios {
   with_tool(() => {
     check_concurrent("class easy --students 1 -o set", "class easy --students 1 -o set --first 2")
