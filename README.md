@@ -41,6 +41,9 @@ A student's number is also passed over if its stack has the example's shape, sin
 answer away. Two stacks have the same shape if their pieces have the same kinds, sizes and places, directly
 or as mirror images, whatever they weigh. Students may share a shape, so long as some weight differs.
 
+If keys.html or sheets.html is a symbolic link, `class` exits with 1 and changes no file. The folder itself
+may be a link.
+
 A set that needs a number above 9223372036854775807 exits with 2, and saves nothing. The largest set,
 1,200 hard puzzles, takes about 5 seconds and 280 MB of memory, and its keys.html is 92 MB.
 

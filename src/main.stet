@@ -46,17 +46,20 @@ fn save_puzzle(folder: Path, level: Level, number: Number) {
   io.save("{folder}/{level.name}-{number}-sheet.svg", sheet.draw(puzzle.stack, name).xml())
 }
 
-fn save_class_set(folder: Path, set: [Handout]) {
+fn save_class_set(path: Path, set: [Handout]) {
   proved require has_no_repeats(set), has_no_give_away(set)
 
   keys = class_set.keys(set)
   sheets = class_set.sheets(set)
-  io.make_folders(folder)
+  folder = io.Folder.open_or_create(path)
 
   // Without this, two runs at once could leave the keys of one beside the sheets of the other.
-  _lock = io.lock(folder)
-  io.save("{folder}/keys.html", keys)
-  io.save("{folder}/sheets.html", sheets)
+  _lock = folder.lock()
+
+  // A Folder won't save through a link, but by then the keys would have been replaced.
+  if folder.stat("sheets.html")?.kind == :link { fail folder.error("sheets.html", :link) }
+  folder.save("keys.html", keys)
+  folder.save("sheets.html", sheets)
 }
 
 fn run(command: Command) {
