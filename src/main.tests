@@ -356,15 +356,14 @@ test "a wrong `class` line says why, saves and prints nothing, and exits with 2"
   })
 }
 
-test "`class` saves the keys first, and prints no list unless both are saved" with scenarios {
+test "`class` saves neither file, and prints no list, if something is in the way" with scenarios {
   with_tool(() => {
     in_the_way = each("set", "set/keys.html/file", "set/sheets.html/file")
     write_file(in_the_way, "a file, not a folder\n")
     printed = run_command("class easy --students 2 --out set{each("", " --example 900")}")
     expect printed.exit_code == 1 and printed.stdout == ""
     expect printed.stderr.starts_with("which-box-can-go: ")
-    expect (read_file("set/keys.html") is not none) == in_the_way.contains("sheets")
-    expect read_file("set/sheets.html") is none
+    expect read_file("set/keys.html") is none and read_file("set/sheets.html") is none
   })
 }
 
@@ -439,6 +438,27 @@ test "the folder itself may be a link" with scenarios {
     expect run_command("class easy --students 1 --out set").exit_code == 0
     expect read_file("term/keys.html") == class_set.keys(deal([:easy], 1, 1))
     expect read_file("term/sheets.html") == class_set.sheets(deal([:easy], 1, 1))
+  })
+}
+
+test "the old keys stay if the new sheets are too large to save" with scenarios {
+  with_tool(() => {
+    expect run_command("class easy --students 1 --first 5000 --out set").exit_code == 0
+    before = all_files()
+    main_host().edit_disk(disk => { disk.max_file_size = 40 * 1024 })
+    expect_refused("class easy --students 1 --example 900 --out set", "sheets.html")
+    expect all_files() == before
+  })
+}
+
+test "one old file stays if the other's name is a folder's" with scenarios {
+  with_tool(() => {
+    (file, folder) = each(("keys.html", "sheets.html"), ("sheets.html", "keys.html"))
+    write_file("set/{file}", "the old file\n")
+    write_file("set/{folder}/kept.txt", "a folder, not a file\n")
+    before = all_files()
+    expect_refused("class easy --students 2 --out set", folder)
+    expect all_files() == before
   })
 }
 
