@@ -1,7 +1,7 @@
 // These tests run the real main on a simulated machine.
 import file_details
 import server/scenarios {
-  CommandResult, check_concurrent, main_host, read_file, run_command, write_file,
+  CommandResult, check_concurrent, current_failure, main_host, read_file, run_command, write_file,
 }
 
 fn with_tool(scene: fn()) { scenarios.run(main, autostart: false, scene) }
@@ -458,6 +458,58 @@ test "one old file stays if the other's name is a folder's" with scenarios {
     write_file("set/{folder}/kept.txt", "a folder, not a file\n")
     before = all_files()
     expect_refused("class easy --students 2 --out set", folder)
+    expect all_files() == before
+  })
+}
+
+// Puts an older set in the folder, or just one of its files, or neither.
+fn write_old_files() {
+  write_file("set/notes.txt", "my notes")
+  for name in ["keys.html", "sheets.html"] {
+    if each(true, false) { write_file("set/{name}", "old") }
+  }
+}
+
+fn set_files() -> [Text?; 2] { [read_file("set/keys.html"), read_file("set/sheets.html")] }
+
+test "whatever fails, and wherever a run stops, the files are never of two sets" with scenarios {
+  with_tool(() => {
+    write_old_files()
+    before = set_files()
+    set = deal([:easy], 1, 1)
+    fresh: [Text?; 2] = [class_set.keys(set), class_set.sheets(set)]
+    printed = simulate(() => run_command("class easy --students 1 --out set"))
+
+    after = set_files()
+    expect [before, fresh].any(
+      one_set => [0, 1].all(at => after[at] is none or after[at] == one_set[at])
+    )
+    expect after.count(file => file is none) <= before.count(file => file is none) + 1
+    if printed.exit_code == 0 or printed.stdout != "" { expect after == fresh }
+    if current_failure() is some(:disk_full) and printed.exit_code != 0 { expect after == before }
+
+    // Whatever was left behind, the next run saves its set and clears up.
+    expect run_command("class easy --students 1 --out set").exit_code == 0
+    expect set_files() == fresh
+    expect all_files().1.map(entry => entry.0).join(" ") == "keys.html notes.txt sheets.html"
+  })
+}
+
+test "however little room there is, the file that has none is named, and nothing changes"
+    with scenarios {
+  with_tool(() => {
+    write_old_files()
+    set = deal([:easy], 1, 1)
+    keys_size = class_set.keys(set).size
+    (room, name) = each(
+      (0, "keys.html"),
+      (keys_size / 2, "keys.html"),
+      (keys_size + 100, "sheets.html"),
+      (keys_size + class_set.sheets(set).size - 100, "sheets.html"),
+    )
+    main_host().edit_disk(disk => { disk.free_bytes = room })
+    before = all_files()
+    expect_refused("class easy --students 1 --out set", name)
     expect all_files() == before
   })
 }
