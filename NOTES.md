@@ -18,6 +18,8 @@ None.
 10. Nothing in sheets.html, seen or unseen, tells the answer to a student's puzzle. The only key in it is
     the worked example's.
 11. The worked example's sheet, key and line are all of the puzzle that its level and number give alone.
+12. `class` never leaves one set's keys beside another's sheets, and never saves through a link at either
+    file's name.
 
 ## Other rules that a user would notice
 The owner has settled these five:
@@ -59,5 +61,7 @@ The rest:
   It won't save a page over a link.
 - The worked example's number doesn't move where the students' numbers start, and takes none of the 200
   places. "Worked example" stands where "Student 3" would, clear of all other text.
-- If `class` saves keys.html and then can't save sheets.html, any older sheets.html stays, and doesn't match.
+- `class` needs room for the new files beside the old ones. A run that's stopped may leave hidden part
+  files in the folder, which the next run removes.
+- If either file is read-only, `class` exits with 1 and replaces neither.
 - Two runs of `class` that save to one folder take turns, so the two files are from the same run.

@@ -41,8 +41,9 @@ A student's number is also passed over if its stack has the example's shape, sin
 answer away. Two stacks have the same shape if their pieces have the same kinds, sizes and places, directly
 or as mirror images, whatever they weigh. Students may share a shape, so long as some weight differs.
 
-If keys.html or sheets.html is a symbolic link, `class` exits with 1 and changes no file. The folder itself
-may be a link.
+If keys.html or sheets.html has no room, or its name is a folder's or a symbolic link's, `class` exits with
+1, names the file, prints no list and changes no file. The folder itself may be a link. Any other failure,
+or being stopped, may leave sheets.html missing, but never two files from different sets.
 
 A set that needs a number above 9223372036854775807 exits with 2, and saves nothing. The largest set,
 1,200 hard puzzles, takes about 5 seconds and 280 MB of memory, and its keys.html is 92 MB.
@@ -118,7 +119,8 @@ and the keys each go to the right file.
 - That nothing on a sheet changes with the weights but their own numbers, so that the drawing adds no
   hint. Some guesses still beat chance, as NOTES.md says.
 - That each letter is about as often the answer, which is counted for easy alone.
-- The command line and saving.
+- The command line and saving. A simulation tries a kill, a power cut, a disk error and a full disk while
+  a set is saved, and checks that the two files are never from different sets.
 
 ## The code
 

@@ -1,5 +1,6 @@
 // The command line of which-box-can-go.
 import cli
+import file_changes { PendingFile, SaveOptions }
 import io
 import ./class_set
 import ./dealing { Handout, OutOfNumbers, deal, has_no_give_away, has_no_repeats }
@@ -56,10 +57,27 @@ fn save_class_set(path: Path, set: [Handout]) {
   // Without this, two runs at once could leave the keys of one beside the sheets of the other.
   _lock = folder.lock()
 
-  // A Folder won't save through a link, but by then the keys would have been replaced.
-  if folder.stat("sheets.html")?.kind == :link { fail folder.error("sheets.html", :link) }
-  folder.save("keys.html", keys)
-  folder.save("sheets.html", sheets)
+  // No old file changes until both new ones are on the disk. Then the old sheets go first, so that
+  // wherever the run stops, they're never beside the new keys.
+  with_draft(folder, "keys.html", keys, new_keys => {
+    with_draft(folder, "sheets.html", sheets, new_sheets => {
+      folder.remove("sheets.html")
+      new_keys.commit()
+      new_sheets.commit()
+    })
+  })
+}
+
+// Writes a hidden file, which replaces `name` if `finish` commits it, and is otherwise removed. As
+// a save would, this fails if `name` is a link, a folder or a file that the user may not write.
+fn with_draft(folder: io.Folder, name: Str, text: Str, finish: fn(PendingFile) fails io.Error) {
+  file_changes.with_uncommitted_file_in(folder, name, SaveOptions { mode: 0o666 }, draft => {
+    if Disk.write_at(draft.file, 0, text) is :failed(reason) { fail folder.error(name, reason) }
+
+    // Some disks only find that they're full at the sync.
+    if Disk.sync(draft.file, true) is :failed(reason) { fail folder.error(name, reason) }
+    finish(draft)
+  })
 }
 
 fn run(command: Command) {

@@ -514,6 +514,23 @@ test "however little room there is, the file that has none is named, and nothing
   })
 }
 
+fn set_mode(path: Path, mode: Int) {
+  main_host().run_function(() => {
+    file_details.chmod(path, mode) catch e { panic("the mode can't be set: {e}") }
+  })
+}
+
+test "a read-only file isn't replaced, and nor is the other" with scenarios {
+  with_tool(() => {
+    for page in ["keys.html", "sheets.html"] { write_file("set/{page}", "old") }
+    name = each("keys.html", "sheets.html")
+    set_mode("set/{name}", 0o444)
+    before = all_files()
+    expect_refused("class easy --students 1 --out set", name)
+    expect all_files() == before
+  })
+}
+
 test "two sets that are saved to one folder at once leave matching files" with scenarios {
   with_tool(() => {
     check_concurrent("class easy --students 1 -o set", "class easy --students 1 -o set --first 2")
