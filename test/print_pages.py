@@ -4,29 +4,12 @@
 It also has Chromium measure the labels, such as "Worked example", which have to be clear of all other text.
 """
 import json
-import os
 import re
-import shutil
-import subprocess
 import sys
 from pathlib import Path
 
-if not shutil.which("chromium"):
-    Path(os.environ["SKIP_FILE"]).write_text("Chromium isn't installed")
-    sys.exit()
-
-
-def saved_file(arguments, file):
-    subprocess.run([os.environ["PROGRAM"], "class", *arguments.split(), "-o", "set"], check=True, stdout=subprocess.DEVNULL)
-    return Path(f"set/{file}.html").read_text("utf-8")
-
-
-def chromium(html, action):
-    Path("shown.html").write_text(html, "utf-8")
-    options = ["--headless", "--no-sandbox", "--disable-gpu", "--user-data-dir=profile", action]
-    command = ["chromium", *options, Path("shown.html").resolve().as_uri()]
-    return subprocess.run(command, check=True, capture_output=True, text=True, timeout=120).stdout
-
+sys.dont_write_bytecode = True
+from browser import chromium, saved_file
 
 # These sets include hard 267, which has the tallest stack and the longest table.
 for paper, points in [("A4", (595, 842)), ("letter", (612, 792))]:
