@@ -23,4 +23,11 @@ def check(font, arguments, file):
     assert not faults, "\n".join([f"{len(faults)} faults in {font}, in the {file} of {arguments}:", *faults[:20]])
 
 
-check("DejaVu Sans", "hard --students 1 --first 2 --example 267", "sheets")
+# Liberation Sans has the widths of Helvetica.
+for font in ["DejaVu Sans", "Liberation Sans"]:
+    check(font, "hard --students 1 --first 2 --example 267", "sheets")
+
+    # This example has the longest label and the longest name.
+    check(font, "medium --students 1 --example 9223372036854775807", "sheets")
+    for file in ["sheets", "keys"]:
+        check(font, "easy medium hard --students 100", file)
