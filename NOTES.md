@@ -20,6 +20,8 @@ None.
 11. The worked example's sheet, key and line are all of the puzzle that its level and number give alone.
 12. `class` never leaves one set's keys beside another's sheets, and never saves through a link at either
     file's name.
+13. In DejaVu Sans, as in Helvetica, all text stays on its page, and clear of other text, the answer's
+    circles and the bear.
 
 ## Other rules that a user would notice
 The owner has settled these five:
@@ -51,7 +53,9 @@ The rest:
   letter stays inside its outline.
 - The sheet's blank table has the key's rows and columns, and its rows print at least 6 mm high.
 - A key's panels are no taller than their pictures need. Its table has the largest type that fits in the
-  rest of the page, with each division on two lines if that allows larger type.
+  rest of the page, with each division on two lines if that allows larger type. In a font that's wider than
+  Helvetica, the table's text is narrowed to the same widths. A viewer that ignores SVG's `textLength` won't
+  do that.
 - A plank's triangle points up and a box's points down, each with its tip at the balance point.
 - The marks higher up in a tipping load tilt with it, so they can be up to about half a step from their
   places on the ruler. The table has the true figures. The tipping piece's own stretch stays on its support.

@@ -9,6 +9,9 @@ A puzzle is two SVG pages, which fit A4 or US Letter and can be printed from a b
 - **The key** draws the starting stack and each choice, with the balance points and the stretches that
   support them. It shows where each wrong choice tips, and has the same table, filled in.
 
+The pages ask for Helvetica or Arial, and otherwise use the computer's own sans-serif font. DejaVu Sans is
+the widest font that's catered for.
+
 ## Running it
 
     stet build                  # writes the program to tmp/main
@@ -107,15 +110,17 @@ and the keys each go to the right file.
   and compares the key's answer, panels, marks and table with its own work. It also checks that no mark
   is on a letter, and that nothing is painted over a balance point. The sheet's names and table have to
   match the key's, with rows 6 mm high, letters inside their pieces and no figure crowded. It reads
-  coordinates and doesn't render, so it wouldn't notice other text that overlaps or is hard to read.
+  coordinates and doesn't render.
+- That all text is on its page, and clear of other text, the circles and the bear. test/measure_text.py has
+  Chromium measure 100 sheets and keys of each level, and two examples. It does that in DejaVu Sans, and in
+  Liberation Sans, which has Helvetica's widths. It's skipped where any of the three isn't installed.
 - That the example's two pages and line come first, and that after those a set's nth sheet, key and line
   go together. test/mark_class.py deals and marks seven sets from the sheets alone, including the largest,
   and four have an example. It checks that the files hold the single pages, with just the label added,
   and that nothing around those changes from one set to another.
 - That a set prints one sheet or key to a page on A4 and US Letter, and that "Worked example" is clear of
   other text. test/print_pages.py has Chromium print the pages and measure the label, and is skipped where
-  that isn't installed. No other browser has been tried. The pages need Helvetica, Arial or a font of the
-  same widths, such as Liberation Sans. In a wider one, the label and some other text overlap.
+  that isn't installed. No other browser has been tried.
 - That nothing on a sheet changes with the weights but their own numbers, so that the drawing adds no
   hint. Some guesses still beat chance, as NOTES.md says.
 - That each letter is about as often the answer, which is counted for easy alone.

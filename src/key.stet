@@ -45,9 +45,9 @@ fn full_panel_height(stack: Stack) -> Int {
 
 fn heading(name: Str, answer: Str) -> Html {
   """
-    <text x="20" y="44" font-size="26" font-weight="bold">The bear can take box <tspan class="answer" fill="{safe_color}">{answer}</tspan></text>
+    <text x="20" y="44" font-size="24" font-weight="bold">The bear can take box <tspan class="answer" fill="{safe_color}">{answer}</tspan></text>
     <text x="20" y="68" font-size="14" fill="{faint_ink}">Which Box Can Go? Key to puzzle {name}</text>
-    <g font-size="12">
+    <g font-size="11">
     <path d="M540 15l-5 10h10z" fill="{safe_color}"/><text x="554" y="25">a balance point that's supported</text>
     <path d="M540 31l-5 10h10z" fill="{tipping_paint}" stroke="{tip_color}" stroke-width="1.5"/><text x="554" y="41">one that's past an edge</text>
     <circle cx="540" cy="53" r="4" fill="{tip_color}"/><text x="554" y="57">the edge that the load tips over</text>
@@ -236,6 +236,42 @@ fn TableStyle.case_width(self, digits: Int) -> Int {
   @length(if @is_wrapped { 600 } else { 548 + 56 * digits })
 }
 
+// Draws one line of a cell. The table has no room for a wider font, so the line is held to its
+// width in Helvetica Bold.
+fn TableStyle.line(
+  self,
+  class: Str,
+  words: Str,
+  x: Int,
+  y: Int,
+  is_bold: Bool,
+  color: Str = ink,
+) -> Html {
+  thousandths = words.char_list().sum(char => helvetica_width(char))
+  width = Hundredths.units((@size * thousandths).ceil_div(10))
+  font_weight = if is_bold { "bold" } else { "normal" }
+  """
+    <text class="{class}" x="{x}" y="{y}" textLength="{width.text()}" lengthAdjust="spacingAndGlyphs" fill="{color}" font-weight="{font_weight}">{words}</text>
+
+    """
+}
+
+// This is in thousandths of the type's size, and only covers what the table says.
+fn helvetica_width(char: Char) -> Int {
+  match char {
+    ' ' | '.' | 'l' => 278
+    't' => 333
+    'r' => 389
+    '0'..='9' | 'a' | 'e' | 'k' | 's' | 'v' | 'x' => 556
+    '÷' | '=' | '≈' => 584
+    'T' | 'b' | 'd' | 'g' | 'h' | 'n'..='q' | 'u' => 611
+    'E' => 667
+    'A'..='D' => 722
+    'w' => 778
+    else => panic("the table has a character whose width isn't listed")
+  }
+}
+
 // Returns the largest type in which the table is no wider than the page, and no taller than
 // `height`.
 fn largest_style(rows: Int, cases: Int, digits: Int, height: Int) -> TableStyle {
@@ -266,11 +302,11 @@ fn working(stack: Stack, cases: [Size?], top: Int) -> Html {
   case_width = (table_width - 2 * style.label_width()) / cases.size
   baseline = style.length(112)
 
-  var cells = List<Html>()
+  headings_y = table_top + baseline
+  var cells: List<Html> = [style.line("heading", "Edges", edges_x, headings_y, is_bold: true)]
   for index, taken in cases {
     x = first_x + index * case_width
-    title = case_name(stack, taken)
-    cells.push("<text x='{x}' y='{table_top + baseline}' font-weight='bold'>{title}</text>\n")
+    cells.push(style.line("heading", case_name(stack, taken), x, headings_y, is_bold: true))
   }
 
   for row, at in rows {
@@ -279,10 +315,10 @@ fn working(stack: Stack, cases: [Size?], top: Int) -> Html {
     Load { left, right, .. } = load_on(stack, at, none)
     cells.push("""
       <line x1="20" y1="{row_top}" x2="740" y2="{row_top}" stroke="#d8e2ea"/>
-      <text class="support" x="20" y="{y}" font-weight="bold">{full_name(stack, at)}</text>
-      <text class="edges" x="{edges_x}" y="{y}">{left} to {right}</text>
 
       """)
+    cells.push(style.line("support", full_name(stack, at), 20, y, is_bold: true))
+    cells.push(style.line("edges", "{left} to {right}", edges_x, y, is_bold: false))
     for index, taken in cases {
       cells.push(division(load_on(stack, at, taken), first_x + index * case_width, y, style))
     }
@@ -291,7 +327,6 @@ fn working(stack: Stack, cases: [Size?], top: Int) -> Html {
   """
     <text x="20" y="{top + 10}" font-size="12" fill="{faint_ink}">The balance point of each piece with all that it carries: (sum of weight × position) ÷ (sum of weights), to two places.</text>
     <g class="working" font-size="{style.size}">
-    <text x="{edges_x}" y="{table_top + baseline}" font-weight="bold">Edges</text>
     {cells}</g>
 
     """
@@ -299,21 +334,16 @@ fn working(stack: Stack, cases: [Size?], top: Int) -> Html {
 
 fn division(load: Load, x: Int, y: Int, style: TableStyle) -> Html {
   sign = if load.moment * 100 % load.weight == 0 { "=" } else { "≈" }
-  (color, font_weight) = if load.verdict() == :holds {
-    (ink, "normal")
-  } else {
-    (tip_color, "bold")
-  }
-
+  sums = "{load.moment} ÷ {load.weight}"
   quotient = "{sign} {balance_point(load)}"
-  ending: Html = if style.is_wrapped {
-    "<tspan x='{x}' dy='{style.length(120)}'>{quotient}</tspan>"
-  } else {
-    "{quotient}"
+  is_off = load.verdict() != :holds
+  color = if is_off { tip_color } else { ink }
+  if not style.is_wrapped {
+    return style.line("division", "{sums} {quotient}", x, y, is_off, color)
   }
 
-  """
-    <text class="division" x="{x}" y="{y}" fill="{color}" font-weight="{font_weight}">{load.moment} ÷ {load.weight} {ending}</text>
-
-    """
+  Html.join([
+    style.line("division", sums, x, y, is_off, color),
+    style.line("quotient", quotient, x, y + style.length(120), is_off, color),
+  ])
 }

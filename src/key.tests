@@ -82,8 +82,8 @@ test "a balance point is rounded to the nearest hundredth" {
 
 // Takes out the tags that put a division's result on a second line.
 fn on_one_line(svg: Str) -> Text {
-  (before, some(rest)) = svg.cut_text("<tspan") else return svg.replace("</tspan>", "")
-  on_one_line(before + (rest.cut('>').1 else never))
+  (before, some(rest)) = svg.cut_text("</text>\n<text class=\"quotient\"") else return svg
+  on_one_line(before + " " + (rest.cut('>').1 else never))
 }
 
 test "the table works out every support's balance point, and stresses those that are off" {

@@ -133,11 +133,12 @@ pub const page_width = 760
 pub const page_height = 1012
 
 // Returns a whole SVG page, of a size that fits both A4 and US Letter paper. In a class set, a
-// label to the right of the heading says who it's for.
+// label to the right of the heading says who it's for. Where there's no Helvetica or Arial, the
+// font may be as wide as DejaVu Sans, so all text has to have room for that.
 pub fn page(title: Str, label: Str?, content: [Html]) -> Html {
   label_text: Html = if label is some(words) {
     """
-      <text class="student" x="510" y="44" font-size="18" font-weight="bold" text-anchor="end">{words}</text>
+      <text class="student" x="518" y="44" font-size="16" font-weight="bold" text-anchor="end">{words}</text>
 
       """
   } else {

@@ -24,10 +24,10 @@ pub fn draw(stack: Stack, name: Str, page_label: Str? = none) -> Html {
 
 fn heading(name: Str, choices: Int) -> Html {
   """
-    <text x="20" y="50" font-size="32" font-weight="bold">Which Box Can Go?</text>
+    <text x="20" y="50" font-size="30" font-weight="bold">Which Box Can Go?</text>
     <text x="20" y="74" font-size="14" fill="{faint_ink}">Puzzle {name}</text>
-    <text x="300" y="74" font-size="14" fill="{faint_ink}">Name</text>
-    <line x1="342" y1="76" x2="560" y2="76" stroke="{faint_ink}"/>
+    <text x="330" y="74" font-size="14" fill="{faint_ink}">Name</text>
+    <line x1="378" y1="76" x2="596" y2="76" stroke="{faint_ink}"/>
     <g font-size="17">
     <text x="20" y="114">A hungry bear wants to lift one of the hive boxes A to {choice_letter(choices - 1)} off this stack.</text>
     <text x="20" y="138" font-weight="bold">Which one can it take without toppling the rest?</text>
@@ -37,7 +37,7 @@ fn heading(name: Str, choices: Int) -> Html {
     <text x="20" y="185">A piece stays put if the balance point of that piece and all that it carries lies between the</text>
     <text x="20" y="204">edges of the stretch where it touches its support. Check every level, down to the ground.</text>
     </g>
-    <g transform="translate(600 30)">{bear}</g>
+    <g transform="translate(650 18) scale(0.7)">{bear}</g>
 
     """
 }
@@ -92,7 +92,7 @@ fn support_name(piece: Piece, name: Str) -> Html {
 fn answer_area(choices: Int) -> Html {
   var parts = List<Html>()
   for place in 0..choices {
-    x = 230 + 54 * place
+    x = 270 + 54 * place
     parts.push("""
       <circle cx="{x}" cy="694" r="17" fill="none" stroke="{ink}" stroke-width="1.5"/>
       <text x="{x}" y="700" font-size="18" text-anchor="middle">{choice_letter(place)}</text>

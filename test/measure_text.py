@@ -23,7 +23,7 @@ def check(font, arguments, file):
     assert not faults, "\n".join([f"{len(faults)} faults in {font}, in the {file} of {arguments}:", *faults[:20]])
 
 
-# Liberation Sans has the widths of Helvetica.
+# Liberation Sans has the widths of Helvetica, in which no text may be narrowed to fit.
 for font in ["DejaVu Sans", "Liberation Sans"]:
     check(font, "hard --students 1 --first 2 --example 267", "sheets")
 

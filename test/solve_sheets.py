@@ -320,23 +320,30 @@ def check_names(sheet, lettered):
 def check_table(key, named, cases):
     """Reads each cell as a teacher would, by the heading above it and the name at its left."""
     [table] = find(key, "working")
-    cells = {(number(cell, "x"), number(cell, "y")): cell for cell in table.findall("{*}text")}
+    texts, second_lines = table.findall("{*}text"), find(table, "quotient")
+    cells = {(number(cell, "x"), number(cell, "y")): cell for cell in texts if cell not in second_lines}
     top = min(y for _, y in cells)
     column = {cell.text: x for (x, y), cell in cells.items() if y == top}
     row = {cell.text: number(cell, "y") for cell in find(table, "support")}
     headings = {f"Take {letter}" if taken else "At the start": taken for letter, taken in cases}
     assert sorted(column, key=column.get) == ["Edges", *headings]
     assert sorted(row) == sorted(named)
-    assert len(table.findall("{*}text")) == len(column) + len(row) * (len(column) + 1)
+    assert len(texts) == len(column) + len(row) * (len(column) + 1) + len(second_lines)
+
+    # A second line belongs to the nearest cell above it.
+    lines = {cell: [cell] for cell in cells.values()}
+    for line in second_lines:
+        above = max(y for y in row.values() if y < number(line, "y"))
+        lines[cells[number(line, "x"), above]].append(line)
 
     for name, piece in named.items():
         assert row[name] < view_of(key)[3], "the table runs off the page"
-        assert cells[column["Edges"], row[name]].text == "%s to %s" % piece.edges
+        assert [line.text for line in lines[cells[column["Edges"], row[name]]]] == ["%s to %s" % piece.edges]
         for heading, taken in headings.items():
-            cell, point = cells[column[heading], row[name]], piece.balance_point(taken)
+            cell, point = lines[cells[column[heading], row[name]]], piece.balance_point(taken)
             sign = "=" if Fraction(two_places(point)) == point else "≈"
-            assert "".join(cell.itertext()) == "%s ÷ %s %s %s" % (*piece.sums(taken), sign, two_places(point))
-            assert (cell.get("font-weight") == "bold") == bool(piece.tips(taken))
+            assert " ".join(line.text for line in cell) == "%s ÷ %s %s %s" % (*piece.sums(taken), sign, two_places(point))
+            assert all((line.get("font-weight") == "bold") == bool(piece.tips(taken)) for line in cell)
 
 
 def width_of(text):
@@ -354,10 +361,9 @@ def check_room(key):
     [table] = find(key, "working")
     size, lines = float(table.get("font-size")), []
     assert size >= 11
-    for cell in table.findall("{*}text"):
-        for line in cell.iter():
-            baseline = float(cell.get("y")) + float(line.get("dy", 0))
-            lines.append((float(line.get("x")), baseline - 0.8 * size, (width_of(line.text.strip()) + 0.4) * size, 1.1 * size))
+    for line in table.findall("{*}text"):
+        x, baseline = float(line.get("x")), float(line.get("y"))
+        lines.append((x, baseline - 0.8 * size, (width_of(line.text) + 0.4) * size, 1.1 * size))
 
     top = max(y + height for _, y, _, height in (outline(panel.find("{*}rect")) for panel in find(key, "panel")))
     *_, page_width, page_height = view_of(key)
