@@ -314,6 +314,14 @@ test "students may share a shape that isn't the example's" with scenarios {
   })
 }
 
+test "the help says that `class` needs 1 to 6 levels" with scenarios {
+  with_tool(() => {
+    help = run_command(each("--help", "class --help")).stdout
+    expect help.contains(" LEVEL...") and not help.contains("[LEVEL")
+    expect help.contains("1 to 6 levels")
+  })
+}
+
 test "`class --help` describes --example" with scenarios {
   with_tool(() => {
     help = run_command("class --help").stdout
