@@ -322,6 +322,25 @@ test "the help says that `class` needs 1 to 6 levels" with scenarios {
   })
 }
 
+test "each command runs without all that its help shows as optional" with scenarios {
+  with_tool(() => {
+    command = each("sheet", "key", "save", "class")
+    lines = run_command("{command} --help").stdout.lines()
+    var words = lines[0].trim_prefix("usage: which-box-can-go ")
+      .words()
+      .filter(word => not word.starts_with("["))
+      .map(word => word.trim_suffix("...").replace("LEVEL", "easy").replace("NUMBER", "1"))
+    for line in lines {
+      if line.contains("(required)") {
+        words.push("{line.words().first_where(word => word.starts_with("--")) else never} 1")
+      }
+    }
+
+    printed = run_command(words.join(" "))
+    expect printed.stderr == "" and printed.exit_code == 0
+  })
+}
+
 test "`class --help` describes --example" with scenarios {
   with_tool(() => {
     help = run_command("class --help").stdout
