@@ -9,8 +9,11 @@ import ./levels { Level, make_puzzle, name_of }
 import ./sheet
 
 type Number = Int where it >= 1
-type Levels = List<Level> where 1 <= it.size <= 6, "has to be given 1 to 6 times"
 type Students = Int where 1 <= it <= 200
+
+// The help only shows a list as needed if its lower limit has no message, so that's a type apart.
+type SomeLevels = List<Level> where it.size > 0
+type Levels = SomeLevels where it.size <= 6, "has to be given 1 to 6 times"
 
 // Makes balance puzzles as SVG pages. LEVEL is easy, medium or hard, and NUMBER is any whole
 // number from 1 up. The same two always give the same puzzle.
@@ -18,7 +21,8 @@ type Command =
   | sheet(level: Level, number: Number)  // print a puzzle's sheet
   | key(level: Level, number: Number)    // print its key
   | save(level: Level, Batch)            // save the sheets and keys of several puzzles
-  | class(level: Levels, Class)          // save a class set to print, and print its marking list
+  // save a class set to print, and print its marking list. 1 to 6 levels are needed
+  | class(level: Levels, Class)
 
 data Batch {
   out: cli.File,      // the folder to save them in
