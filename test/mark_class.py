@@ -43,10 +43,10 @@ def shape_of(stack):
 
 def mark(sheet, pieces, choices):
     """Returns what a puzzle's line should say, with the names that the student sees."""
+    names = find(sheet, "name")
 
     def name_of(piece):
         x, y, width, height = piece.outline
-        names = find(sheet, "name")
         [name] = [n.text for n in names if x < number(n, "x") < x + width and y < number(n, "y") < y + height]
         return name
 

@@ -13,6 +13,7 @@ import subprocess
 import sys
 import xml.etree.ElementTree as xml
 from fractions import Fraction
+from functools import cache
 
 CHOICES_AND_PLANKS = {"easy": (3, 1), "medium": (4, 2), "hard": (5, 3)}
 
@@ -21,8 +22,13 @@ def find(root, *classes):
     return [element for element in root.iter() if element.get("class") in classes]
 
 
+@cache
+def parse_number(text):
+    return Fraction(text)
+
+
 def number(element, name):
-    return Fraction(element.get(name))
+    return parse_number(element.get(name))
 
 
 def outline(shape):
@@ -38,7 +44,7 @@ def read_ruler(root):
 
 
 class Piece:
-    def __init__(self, shape, sheet, position_of):
+    def __init__(self, shape, labels, position_of):
         x, width = number(shape, "x"), number(shape, "width")
         self.kind, self.outline = shape.get("class"), outline(shape)
         self.left, self.right = position_of(x), position_of(x + width)
@@ -49,7 +55,7 @@ class Piece:
         def label(name):
             [text] = [
                 label.text
-                for label in find(sheet, name)
+                for label in labels[name]
                 if x < number(label, "x") < x + width and self.bottom < -number(label, "y") < self.top
             ]
             return text
@@ -85,7 +91,8 @@ class Piece:
 def read_sheet(sheet):
     """Returns the pieces, and the uncovered boxes by their letters."""
     position_of = read_ruler(sheet)
-    pieces = [Piece(shape, sheet, position_of) for shape in find(sheet, "box", "plank")]
+    labels = {name: find(sheet, name) for name in ("weight", "position")}
+    pieces = [Piece(shape, labels, position_of) for shape in find(sheet, "box", "plank")]
     for piece in pieces:
         touched = [p for p in pieces if p is not piece and p.touches(piece) and p.bottom != piece.top]
         if piece.bottom == 0:
