@@ -117,7 +117,6 @@ fn Handout.rules_out(self, stack: Stack) -> Bool {
     == (are_alike(@puzzle.stack, stack, :shape_and_weights)
       or (@role == :example and are_alike(@puzzle.stack, stack, :shape)))
 
-  proof likeness.a_repeat_has_the_same_shape(@puzzle.stack, stack)
   is_like(@puzzle.stack, stack, if @role == :example { :shape } else { :shape_and_weights })
 }
 

@@ -75,10 +75,6 @@ spec fn are_twins(a: Piece, b: Piece, likeness: Likeness) -> Bool {
   a.kind == b.kind and a.bottom == b.bottom and (likeness == :shape or a.weight == b.weight)
 }
 
-pub proof fn a_repeat_has_the_same_shape(a: Stack, b: Stack) {
-  claim if are_alike(a, b, :shape_and_weights) { are_alike(a, b, :shape) }
-}
-
 proof fn only_the_first_is_on_the_ground(stack: Stack) {
   claim every at in 1..stack.pieces.size { stack.pieces[at].bottom > 0 }
 }
