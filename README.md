@@ -49,7 +49,7 @@ If keys.html or sheets.html has no room, or its name is a folder's or a symbolic
 or being stopped, may leave sheets.html missing, but never two files from different sets.
 
 A set that needs a number above 9223372036854775807 exits with 2, and saves nothing. The largest set,
-1,200 hard puzzles, takes about 5 seconds and 280 MB of memory, and its keys.html is 92 MB.
+1,200 hard puzzles, takes 5 to 9 seconds and 290 MB of memory, and its keys.html is 98 MB.
 
 | Level | Boxes to choose from | Planks |
 |-|-|-|
