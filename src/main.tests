@@ -22,38 +22,44 @@ test "`key` prints the key to the same puzzle" with scenarios {
   })
 }
 
-test "a wrong command line prints nothing, and exits with 2" with scenarios {
+test "a wrong command line says why, saves and prints nothing, and exits with 2" with scenarios {
   with_tool(() => {
-    for arguments in [
-      "sheet",
-      "sheet easy",
-      "sheet tricky 1",
-      "sheet easy 0",
-      "sheet easy x",
-      "save easy",
-      "save easy -o class --count 0",
-      "save easy -o class --first 9223372036854775807 --count 2",
-      "sheet easy 1 --example 900",
-      "key easy 1 --example 900",
-      "save easy --out set --example 900",
+    for (arguments, reason) in [
+      ("sheet", "LEVEL"),
+      ("sheet easy", "NUMBER"),
+      ("sheet tricky 1", "LEVEL"),
+      ("sheet easy 0", "NUMBER"),
+      ("sheet easy x", "NUMBER"),
+      ("sheet easy 1 --example 900", "--example"),
+      ("key easy 0", "NUMBER"),
+      ("key easy 1 --example 900", "--example"),
+      ("save easy", "--out"),
+      ("save easy -o set --count 0", "--count"),
+      ("save easy -o set --first 9223372036854775807 --count 2", "too large"),
+      ("save easy --out set --example 900", "--example"),
     ] {
       printed = run_command(arguments)
-      expect printed.exit_code == 2 and printed.stdout == "" and printed.stderr != ""
+      expect printed.exit_code == 2 and printed.stdout == "" and printed.stderr.contains(reason)
+      expect not main_host().run_function(() => io.exists("set") catch _ { true })
     }
   })
 }
 
 test "`save` writes the same pages that `sheet` and `key` print, and no others" with scenarios {
   with_tool(() => {
-    expect run_command("save easy -o class/week --first 4 --count 2") == CommandResult {}
+    (arguments, folder, level, first, last) = each(
+      ("save easy -o class/week --first 4 --count 2", "class/week", "easy", 4, 5),
+      ("save hard --out week/two --first 11 --count 3", "week/two", "hard", 11, 13),
+    )
+    expect run_command(arguments) == CommandResult {}
     for page in ["sheet", "key"] {
-      for number in 4..=5 {
-        expect read_file("class/week/easy-{number}-{page}.svg")
-          == run_command("{page} easy {number}").stdout
+      for number in first..=last {
+        expect read_file("{folder}/{level}-{number}-{page}.svg")
+          == run_command("{page} {level} {number}").stdout
       }
 
-      expect read_file("class/week/easy-3-{page}.svg") is none
-      expect read_file("class/week/easy-6-{page}.svg") is none
+      expect read_file("{folder}/{level}-{first - 1}-{page}.svg") is none
+      expect read_file("{folder}/{level}-{last + 1}-{page}.svg") is none
     }
   })
 }
@@ -81,6 +87,7 @@ test "a batch stops at the first page that can't be saved, and keeps the rest" w
     printed = run_command("save easy -o class --count 3")
     expect printed.exit_code == 1 and printed.stdout == ""
     expect printed.stderr.contains("easy-2-sheet.svg")
+    expect read_file("class/easy-1-key.svg") == run_command("key easy 1").stdout
     expect read_file("class/easy-1-sheet.svg") == run_command("sheet easy 1").stdout
     expect read_file("class/easy-2-key.svg") == run_command("key easy 2").stdout
     expect read_file("class/easy-3-key.svg") is none
@@ -115,6 +122,23 @@ test "`class` prints a line for each puzzle, in dealing order" with scenarios {
         student 2, easy 2: take A; B tips r left; C tips r left
         student 2, medium 2: take C; A tips q right, p right; B tips s left, r left; D tips q left
         student 2, hard 2: take A; B tips v right, u right, t right; C tips v left; D tips x right, w right, r left, q left, p left; E tips r left, q left, p left
+        """,
+    )
+  })
+}
+
+test "a class can have six levels and an example" with scenarios {
+  with_tool(() => {
+    expect_list(
+      "class medium easy hard easy medium easy --students 1 --out set --first 41 --example 42",
+      """
+        example, medium 42: take D; A tips q right, p right; B tips q right; C tips s left
+        student 1, medium 41: take D; A tips q right, p right; B tips q right, p right; C tips s left, r left
+        student 1, easy 41: take C; A tips r right, q right; B tips q left
+        student 1, hard 41: take D; A tips s right, q right, p right; B tips q right, p right; C tips u right, t right; E tips u left, t left, q left, p left
+        student 1, easy 42: take A; B tips q right; C tips q left
+        student 1, medium 43: take A; B tips t right, s right; C tips s left, r left; D tips q left, p left
+        student 1, easy 43: take B; A tips q right, p right; C tips r left, q left
         """,
     )
   })
@@ -363,6 +387,7 @@ test "a wrong `class` line says why, saves and prints nothing, and exits with 2"
     for (arguments, reason) in [
       ("easy easy --students 1 --out set --first 9223372036854775807", "too large"),
       ("easy --students 1 --out set --first 9223372036854775807 --example 90", "too large"),
+      ("easy --students 160 --out set --first 9223372036854775648", "too large"),
       ("easy --students 201 --out set", "students"),
       ("easy --students 0 --out set", "students"),
       ("easy --out set", "students"),
@@ -371,6 +396,7 @@ test "a wrong `class` line says why, saves and prints nothing, and exits with 2"
       ("--students 1 --out set", "LEVEL"),
       ("easy tricky --students 1 --out set", "LEVEL"),
       ("easy easy easy easy easy easy easy --students 1 --out set", "1 to 6"),
+      ("medium easy hard easy medium easy hard --students 1 --out set", "LEVEL"),
       ("easy --students 2 --out set --example 0", "example"),
       ("easy --students 2 --out set --example 9223372036854775808", "example"),
       ("easy --students 2 --out set --example x", "example"),
@@ -484,7 +510,7 @@ test "one old file stays if the other's name is a folder's" with scenarios {
     write_file("set/{file}", "the old file\n")
     write_file("set/{folder}/kept.txt", "a folder, not a file\n")
     before = all_files()
-    expect_refused("class easy --students 2 --out set", folder)
+    expect_refused("class easy --students {each(1, 2)} --out set", folder)
     expect all_files() == before
   })
 }
