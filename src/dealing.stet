@@ -1,5 +1,5 @@
 // Deals a class its puzzles, so that no two are the same, and none looks like the worked example.
-import ./levels { Level, make_puzzle }
+import ./levels { Level, make_puzzle, number_after }
 import ./likeness { are_alike, is_like }
 import ./puzzle { Puzzle }
 import ./stack { Stack }
@@ -9,9 +9,6 @@ pub type Role = example | student(Int)
 
 // One puzzle of a set. Its sheet, its key and its line in the marking list all come from this.
 pub data Handout { role: Role, level: Level, number: Int, puzzle: Puzzle }
-
-// The set needs a number that's larger than any Int.
-pub type OutOfNumbers {}
 
 // Gives each student in turn one puzzle for each of the levels. Any worked example is dealt before
 // those, so that no student gets a stack whose shape the class has seen solved.
@@ -119,8 +116,6 @@ fn Handout.rules_out(self, stack: Stack) -> Bool {
 
   is_like(@puzzle.stack, stack, if @role == :example { :shape } else { :shape_and_weights })
 }
-
-fn number_after(number: Int) -> Int { number.checked_add(1) else fail OutOfNumbers {} }
 
 pub spec fn has_no_repeats(set: [Handout]) -> Bool {
   every at, handout in set {

@@ -1,3 +1,5 @@
+import ./levels { OutOfNumbers }
+
 fn dealt(levels: [Level], students: Size, first: Int, example: Int? = none) -> Text {
   deal(levels, students, first, example)
     .map(handout => {

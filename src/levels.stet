@@ -20,6 +20,13 @@ const most_supports = 9
 // on.
 const clearance_divisor = 10
 
+// A batch or a class set needs a puzzle whose number is larger than any Int.
+pub type OutOfNumbers {}
+
+pub fn number_after(number: Int, steps: Int = 1) -> Int {
+  number.checked_add(steps) else fail OutOfNumbers {}
+}
+
 pub fn name_of(level: Level, number: Int) -> Text { "{number} ({level.name})" }
 
 // The same level and number always give the same puzzle.

@@ -3,9 +3,9 @@ import cli
 import file_changes { PendingFile, SaveOptions }
 import io
 import ./class_set
-import ./dealing { Handout, OutOfNumbers, deal, has_no_give_away, has_no_repeats }
+import ./dealing { Handout, deal, has_no_give_away, has_no_repeats }
 import ./key
-import ./levels { Level, make_puzzle, name_of }
+import ./levels { Level, OutOfNumbers, make_puzzle, name_of, number_after }
 import ./sheet
 
 type Number = Int where it >= 1
@@ -28,7 +28,7 @@ data Batch {
   out: cli.File,      // the folder to save them in
   first: Number = 1,  // the first puzzle's number
   count: Number = 1,  // how many puzzles to make
-} where count - 1 <= Int.max_value() - first, "the last puzzle's number would be too large"
+}
 
 data Class {
   students: Students,  // how many students there are. Each gets a puzzle for each LEVEL
@@ -91,9 +91,10 @@ fn run(command: Command) {
     :key(level, number) =>
       io.write_stdout(key.draw(make_puzzle(level, number), name_of(level, number)).xml())
     :save(level, batch) => {
+      last = number_after(batch.first, steps: batch.count - 1)
       folder = batch.out.path()
       io.make_folders(folder)
-      for done in 0..batch.count { save_puzzle(folder, level, batch.first + done) }
+      for number in batch.first..=last { save_puzzle(folder, level, number) }
     }
     :class(levels, class) => {
       set = deal(levels, class.students, class.first, class.example)
