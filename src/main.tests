@@ -1,10 +1,6 @@
-// These tests run the real main on a simulated machine.
-import file_details
-import server/scenarios {
-  CommandResult, check_concurrent, current_failure, main_host, read_file, run_command, write_file,
-}
-
-fn with_tool(scene: fn()) { scenarios.run(main, autostart: false, scene) }
+// Tests of the command line. What the commands save is tested in saving.tests.
+import server/scenarios { CommandResult, main_host, run_command }
+import ./tool { with_tool }
 
 test "`sheet` prints the puzzle that was asked for" with scenarios {
   with_tool(() => {
@@ -43,68 +39,6 @@ test "a wrong command line says why, saves and prints nothing, and exits with 2"
       expect not main_host().run_function(() => io.exists("set") catch _ { true })
     }
   })
-}
-
-test "`save` writes the same pages that `sheet` and `key` print, and no others" with scenarios {
-  with_tool(() => {
-    (arguments, folder, level, first, last) = each(
-      ("save easy -o class/week --first 4 --count 2", "class/week", "easy", 4, 5),
-      ("save hard --out week/two --first 11 --count 3", "week/two", "hard", 11, 13),
-    )
-    expect run_command(arguments) == CommandResult {}
-    for page in ["sheet", "key"] {
-      for number in first..=last {
-        expect read_file("{folder}/{level}-{number}-{page}.svg")
-          == run_command("{page} {level} {number}").stdout
-      }
-
-      expect read_file("{folder}/{level}-{first - 1}-{page}.svg") is none
-      expect read_file("{folder}/{level}-{last + 1}-{page}.svg") is none
-    }
-  })
-}
-
-test "the largest number is a puzzle too" with scenarios {
-  with_tool(() => {
-    expect run_command("save easy -o class --first 9223372036854775807") == CommandResult {}
-    expect read_file("class/easy-9223372036854775807-sheet.svg") is not none
-  })
-}
-
-test "a page that can't be saved is reported, and leaves no sheet without its key" with scenarios {
-  with_tool(() => {
-    write_file("class/easy-1-key.svg/in-the-way", "")
-    printed = run_command("save easy -o class")
-    expect printed.exit_code == 1 and printed.stderr.contains("easy-1-key.svg")
-    expect printed.stderr.starts_with("which-box-can-go: ")
-    expect read_file("class/easy-1-sheet.svg") is none
-  })
-}
-
-test "a batch stops at the first page that can't be saved, and keeps the rest" with scenarios {
-  with_tool(() => {
-    write_file("class/easy-2-sheet.svg/in-the-way", "")
-    printed = run_command("save easy -o class --count 3")
-    expect printed.exit_code == 1 and printed.stdout == ""
-    expect printed.stderr.contains("easy-2-sheet.svg")
-    expect read_file("class/easy-1-key.svg") == run_command("key easy 1").stdout
-    expect read_file("class/easy-1-sheet.svg") == run_command("sheet easy 1").stdout
-    expect read_file("class/easy-2-key.svg") == run_command("key easy 2").stdout
-    expect read_file("class/easy-3-key.svg") is none
-  })
-}
-
-test "`save` replaces old pages of the same names" with scenarios {
-  with_tool(() => {
-    page = each("sheet", "key")
-    write_file("class/easy-1-{page}.svg", "an old page")
-    expect run_command("save easy -o class") == CommandResult {}
-    expect read_file("class/easy-1-{page}.svg") == run_command("{page} easy 1").stdout
-  })
-}
-
-test "two runs can save to one folder at once" with scenarios {
-  with_tool(() => check_concurrent("save easy -o class", "save easy -o class --count 2"))
 }
 
 fn expect_list(arguments: Str, list: Str) {
@@ -265,9 +199,6 @@ test "`class` passes over the example, so sheets.html has no student's key" with
         student 1, easy 2: take A; B tips r left; C tips r left
         """,
     )
-    set = deal([:easy], 1, 1, example: 1)
-    expect read_file("set/keys.html") == class_set.keys(set)
-    expect read_file("set/sheets.html") == class_set.sheets(set)
   })
 }
 
@@ -372,16 +303,6 @@ test "`class --help` describes --example" with scenarios {
   })
 }
 
-test "`class` saves its two files, and replaces older ones" with scenarios {
-  with_tool(() => {
-    expect run_command("class hard --students 3 -o term/set").exit_code == 0
-    expect run_command("class easy --students 2 -o term/set").exit_code == 0
-    set = deal([:easy], 2, 1)
-    expect read_file("term/set/keys.html") == class_set.keys(set)
-    expect read_file("term/set/sheets.html") == class_set.sheets(set)
-  })
-}
-
 test "a wrong `class` line says why, saves and prints nothing, and exits with 2" with scenarios {
   with_tool(() => {
     for (arguments, reason) in [
@@ -404,188 +325,7 @@ test "a wrong `class` line says why, saves and prints nothing, and exits with 2"
     ] {
       printed = run_command("class {arguments}")
       expect printed.exit_code == 2 and printed.stdout == "" and printed.stderr.contains(reason)
-      expect read_file("set/keys.html") is none and read_file("set/sheets.html") is none
+      expect not main_host().run_function(() => io.exists("set") catch _ { true })
     }
-  })
-}
-
-test "`class` saves neither file, and prints no list, if something is in the way" with scenarios {
-  with_tool(() => {
-    in_the_way = each("set", "set/keys.html/file", "set/sheets.html/file")
-    write_file(in_the_way, "a file, not a folder\n")
-    printed = run_command("class easy --students 2 --out set{each("", " --example 900")}")
-    expect printed.exit_code == 1 and printed.stdout == ""
-    expect printed.stderr.starts_with("which-box-can-go: ")
-    expect read_file("set/keys.html") is none and read_file("set/sheets.html") is none
-  })
-}
-
-fn make_link(at: Path, to: Path) {
-  main_host().run_function(() => {
-    file_details.make_symlink(to, at) catch e { panic("the link can't be made: {e}") }
-  })
-}
-
-// The command exits with 1, names the file and prints no list.
-fn expect_refused(arguments: Str, name: Str) {
-  printed = run_command(arguments)
-  expect printed.exit_code == 1 and printed.stdout == ""
-  expect printed.stderr.starts_with("which-box-can-go: ") and printed.stderr.contains("set/{name}")
-}
-
-test "`class` doesn't save the keys over a file that keys.html links to" with scenarios {
-  with_tool(() => {
-    write_file("set/notes.txt", "my notes")
-    make_link("set/keys.html", to: "notes.txt")
-    expect_refused("class easy --students 1 --out set", "keys.html")
-    expect read_file("set/notes.txt") == "my notes"
-  })
-}
-
-test "`class` doesn't save the sheets over the keys" with scenarios {
-  with_tool(() => {
-    write_file("set/keys.html", "the old keys")
-    make_link("set/sheets.html", to: "keys.html")
-    expect_refused("class easy --students 1 --out set", "sheets.html")
-    expect read_file("set/keys.html") == "the old keys"
-  })
-}
-
-// Every file's contents, and what each name in the folder "set" is.
-fn all_files() -> (Map<Text, List<u8>>, List<(Text, io.Stat)>) {
-  entries = main_host().run_function(() => {
-    io.Folder.open_to_read("set").list() catch e { panic("the folder can't be listed: {e}") }
-  })
-
-  (main_host().edit_disk(disk => disk.files), entries.map(entry => (entry.name, entry.stat)))
-}
-
-test "no command changes a file if a link has its page's name, wherever that leads" with scenarios {
-  with_tool(() => {
-    (arguments, name) = each(
-      ("class easy --students 1 --out set", "keys.html"),
-      ("class easy --students 1 --out set", "sheets.html"),
-      ("save easy --out set", "easy-1-key.svg"),
-    )
-    for file in ["set/notes.txt", "set/folder/notes.txt", "outside.txt"] { write_file(file, "old") }
-    if each(true, false) {
-      for page in ["keys.html", "sheets.html"] {
-        if page != name { write_file("set/{page}", "old") }
-      }
-    }
-
-    targets: List<Path> = [
-      "notes.txt", "keys.html", "sheets.html", "folder", "nowhere", "../outside.txt", "/dev/null",
-    ]
-    make_link("set/{name}", to: targets[each(0..targets.size)])
-    before = all_files()
-    expect_refused(arguments, name)
-    expect all_files() == before
-  })
-}
-
-test "the folder itself may be a link" with scenarios {
-  with_tool(() => {
-    write_file("term/keys.html", "the old keys")
-    make_link("set", to: "term")
-    expect run_command("class easy --students 1 --out set").exit_code == 0
-    expect read_file("term/keys.html") == class_set.keys(deal([:easy], 1, 1))
-    expect read_file("term/sheets.html") == class_set.sheets(deal([:easy], 1, 1))
-  })
-}
-
-test "the old keys stay if the new sheets are too large to save" with scenarios {
-  with_tool(() => {
-    expect run_command("class easy --students 1 --first 5000 --out set").exit_code == 0
-    before = all_files()
-    main_host().edit_disk(disk => { disk.max_file_size = 40 * 1024 })
-    expect_refused("class easy --students 1 --example 900 --out set", "sheets.html")
-    expect all_files() == before
-  })
-}
-
-test "one old file stays if the other's name is a folder's" with scenarios {
-  with_tool(() => {
-    (file, folder) = each(("keys.html", "sheets.html"), ("sheets.html", "keys.html"))
-    write_file("set/{file}", "the old file\n")
-    write_file("set/{folder}/kept.txt", "a folder, not a file\n")
-    before = all_files()
-    expect_refused("class easy --students {each(1, 2)} --out set", folder)
-    expect all_files() == before
-  })
-}
-
-// Puts an older set in the folder, or just one of its files, or neither.
-fn write_old_files() {
-  write_file("set/notes.txt", "my notes")
-  for name in ["keys.html", "sheets.html"] {
-    if each(true, false) { write_file("set/{name}", "old") }
-  }
-}
-
-fn set_files() -> [Text?; 2] { [read_file("set/keys.html"), read_file("set/sheets.html")] }
-
-test "whatever fails, and wherever a run stops, the files are never of two sets" with scenarios {
-  with_tool(() => {
-    write_old_files()
-    before = set_files()
-    set = deal([:easy], 1, 1)
-    fresh: [Text?; 2] = [class_set.keys(set), class_set.sheets(set)]
-    printed = simulate(() => run_command("class easy --students 1 --out set"))
-
-    after = set_files()
-    expect [before, fresh].any(
-      one_set => [0, 1].all(at => after[at] is none or after[at] == one_set[at])
-    )
-    expect after.count(file => file is none) <= before.count(file => file is none) + 1
-    if printed.exit_code == 0 or printed.stdout != "" { expect after == fresh }
-    if current_failure() is some(:disk_full) and printed.exit_code != 0 { expect after == before }
-
-    // Whatever was left behind, the next run saves its set and clears up.
-    expect run_command("class easy --students 1 --out set").exit_code == 0
-    expect set_files() == fresh
-    expect all_files().1.map(entry => entry.0).join(" ") == "keys.html notes.txt sheets.html"
-  })
-}
-
-test "however little room there is, the file that has none is named, and nothing changes"
-    with scenarios {
-  with_tool(() => {
-    write_old_files()
-    set = deal([:easy], 1, 1)
-    keys_size = class_set.keys(set).size
-    (room, name) = each(
-      (0, "keys.html"),
-      (keys_size / 2, "keys.html"),
-      (keys_size + 100, "sheets.html"),
-      (keys_size + class_set.sheets(set).size - 100, "sheets.html"),
-    )
-    main_host().edit_disk(disk => { disk.free_bytes = room })
-    before = all_files()
-    expect_refused("class easy --students 1 --out set", name)
-    expect all_files() == before
-  })
-}
-
-fn set_mode(path: Path, mode: Int) {
-  main_host().run_function(() => {
-    file_details.chmod(path, mode) catch e { panic("the mode can't be set: {e}") }
-  })
-}
-
-test "a read-only file isn't replaced, and nor is the other" with scenarios {
-  with_tool(() => {
-    for page in ["keys.html", "sheets.html"] { write_file("set/{page}", "old") }
-    name = each("keys.html", "sheets.html")
-    set_mode("set/{name}", 0o444)
-    before = all_files()
-    expect_refused("class easy --students 1 --out set", name)
-    expect all_files() == before
-  })
-}
-
-test "two sets that are saved to one folder at once leave matching files" with scenarios {
-  with_tool(() => {
-    check_concurrent("class easy --students 1 -o set", "class easy --students 1 -o set --first 2")
   })
 }
