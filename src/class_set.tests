@@ -1,18 +1,59 @@
 import ./dealing { deal }
-import ./levels { make_puzzle }
+import ./levels { Level, make_puzzle }
 
-test "a line gives every piece that each wrong choice tips, highest first, with its own side" {
-  expect marking_list(deal([:hard], 2, 1)) == """
-    student 1, hard 1: take C; A tips q right, p right; B tips s left; D tips u left, t left; E tips q left, p left
-    student 2, hard 2: take A; B tips v right, u right, t right; C tips v left; D tips x right, w right, r left, q left, p left; E tips r left, q left, p left
-
-    """
+// Returns what a puzzle's line says after the student and the puzzle's name.
+fn marking_of(level: Level, number: Int) -> Text? {
+  line = marking_list(deal([level], 1, number))
+  (try line.strip_prefix("student 1, {level.name} {number}: ")).strip_suffix("\n")
 }
 
-test "the example's line comes first, in the same form as a student's" {
-  expect marking_list(deal([:easy], 1, 1, example: 900)) == """
+// A line gives every piece that each wrong choice tips, highest first, with its own side.
+test marking_of {
+  :easy, 1                 => "take C; A tips q right, p right; B tips q left, p left"
+  :easy, 2                 => "take A; B tips r left; C tips r left"
+  :easy, 3                 => "take C; A tips q right; B tips q right"
+  :easy, 7                 => "take C; A tips q right, p right; B tips q left, p left"
+  :easy, 11                => "take A; B tips q left, p left; C tips q left, p left"
+  :easy, 12                => "take A; B tips q right; C tips r left, q left"
+  :easy, 13                => "take A; B tips q right, p right; C tips q left, p left"
+  :easy, 14                => "take C; A tips q right; B tips q right"
+  :easy, 19                => "take C; A tips q right, p right; B tips q left"
+  :easy, 21                => "take A; B tips r right, q right; C tips r left"
+  :easy, 22                => "take C; A tips q right; B tips q right"
+  :easy, 159               => "take A; B tips q right; C tips q left"
+  :easy, 160               => "take A; B tips q left, p left; C tips q left, p left"
+  :easy, 161               => "take C; A tips q right; B tips q right"
+  :easy, 162               => "take B; A tips q right, p right; C tips q left"
+  :easy, 582               => "take A; B tips q right, p right; C tips q left"
+  :easy, 860               => "take C; A tips q right; B tips q right"
+  :easy, 900               => "take A; B tips r left, q left; C tips r left"
+  :easy, 5252              => "take C; A tips q right, p right; B tips q left, p left"
+  :easy, 5254              => "take B; A tips q right, p right; C tips q left, p left"
+  :easy, 5255              => "take A; B tips q right; C tips q left"
+  :easy, 42464             => "take A; B tips q left, p left; C tips q left, p left"
+  :easy, 42466             => "take A; B tips q left; C tips q left, p left"
+  :easy, 42467             => "take B; A tips q right, p right; C tips q left, p left"
+  :easy, 42468             => "take A; B tips q left; C tips q left"
+  :easy, Int.max_value()   => "take A; B tips q left, p left; C tips q left, p left"
+  :medium, 1               => "take B; A tips t right, s right, r right, q right; C tips q left; D tips r left, q left, p left"
+  :medium, 2               => "take C; A tips q right, p right; B tips s left, r left; D tips q left"
+  :medium, 3               => "take C; A tips q right, p right; B tips s left, r left, q right, p right; D tips q left, p left"
+  :medium, 499             => "take B; A tips t right; C tips q left, p left; D tips r left, q left, p left"
+  :medium, Int.max_value() => "take C; A tips r right, q right; B tips r right, q right; D tips q left, p left"
+  :hard, 1                 => "take C; A tips q right, p right; B tips s left; D tips u left, t left; E tips q left, p left"
+  :hard, 2                 => "take A; B tips v right, u right, t right; C tips v left; D tips x right, w right, r left, q left, p left; E tips r left, q left, p left"
+  :hard, 11                => "take D; A tips q right, p right; B tips s left, r left, q right, p right; C tips u right, t right; E tips q left, p left"
+  :hard, 12                => "take D; A tips t right, s right, q right, p right; B tips s left, r left; C tips v right; E tips v left"
+  :hard, 92                => "take D; A tips s right, r right, q right, p right; B tips q right, p right; C tips s left, r left; E tips u left, t left"
+  :hard, 121               => "take E; A tips q right, p right; B tips q right, p right; C tips s right, r right; D tips u left, t left"
+  :hard, 123               => "take D; A tips q right, p right; B tips s right, r right; C tips t left, s left; E tips v left, q left, p left"
+}
+
+test "the example's line comes first, and then each student's, in the same form" {
+  expect marking_list(deal([:easy], 2, 1, example: 900)) == """
     example, easy 900: take A; B tips r left, q left; C tips r left
     student 1, easy 1: take C; A tips q right, p right; B tips q left, p left
+    student 2, easy 2: take A; B tips r left; C tips r left
 
     """
 }
