@@ -4,7 +4,7 @@ import ./balance
 import ./dealing { Handout, has_no_give_away, has_no_repeats }
 import ./key
 import ./levels { name_of }
-import ./likeness { are_alike }
+import ./likeness { is_like_spec }
 import ./names { piece_name }
 import ./sheet
 
@@ -21,7 +21,7 @@ pub fn sheets(set: [Handout]) -> Text {
   // So no student is shown the key to a stack of the same shape as their own.
   claim before key.draw(shown, _, _) {
     every handout in set {
-      handout.role == :example or not are_alike(shown.stack, handout.puzzle.stack, :shape)
+      handout.role == :example or not is_like_spec(shown.stack, handout.puzzle.stack, :shape)
     }
   }
 

@@ -1,6 +1,6 @@
 // Deals a class its puzzles, so that no two are the same, and none looks like the worked example.
 import ./levels { Level, make_puzzle, number_after }
-import ./likeness { are_alike, is_like }
+import ./likeness { is_like, is_like_spec }
 import ./puzzle { Puzzle }
 import ./stack { Stack }
 
@@ -111,8 +111,8 @@ fn next_handout(set: [Handout], student: Int, level: Level, first: Int) -> Hando
 // Stacks of one shape often share their answer, so the example's key would be a hint for them all.
 fn Handout.rules_out(self, stack: Stack) -> Bool {
   claim result
-    == (are_alike(@puzzle.stack, stack, :shape_and_weights)
-      or (@role == :example and are_alike(@puzzle.stack, stack, :shape)))
+    == (is_like_spec(@puzzle.stack, stack, :shape_and_weights)
+      or (@role == :example and is_like_spec(@puzzle.stack, stack, :shape)))
 
   is_like(@puzzle.stack, stack, if @role == :example { :shape } else { :shape_and_weights })
 }
@@ -120,7 +120,7 @@ fn Handout.rules_out(self, stack: Stack) -> Bool {
 pub spec fn has_no_repeats(set: [Handout]) -> Bool {
   every at, handout in set {
     every earlier in 0..at {
-      not are_alike(set[earlier].puzzle.stack, handout.puzzle.stack, :shape_and_weights)
+      not is_like_spec(set[earlier].puzzle.stack, handout.puzzle.stack, :shape_and_weights)
     }
   }
 }
@@ -129,7 +129,7 @@ pub spec fn has_no_repeats(set: [Handout]) -> Bool {
 pub spec fn has_no_give_away(set: [Handout]) -> Bool {
   every shown in set {
     shown.role != :example or every handout in set {
-      handout.role == :example or not are_alike(shown.puzzle.stack, handout.puzzle.stack, :shape)
+      handout.role == :example or not is_like_spec(shown.puzzle.stack, handout.puzzle.stack, :shape)
     }
   }
 }
@@ -138,7 +138,7 @@ pub spec fn has_no_give_away(set: [Handout]) -> Bool {
 spec fn is_ruled_out(set: [Handout], at: Int, stack: Stack) -> Bool {
   any earlier, handout in set {
     earlier < at
-      and (are_alike(handout.puzzle.stack, stack, :shape_and_weights)
-        or (handout.role == :example and are_alike(handout.puzzle.stack, stack, :shape)))
+      and (is_like_spec(handout.puzzle.stack, stack, :shape_and_weights)
+        or (handout.role == :example and is_like_spec(handout.puzzle.stack, stack, :shape)))
   }
 }

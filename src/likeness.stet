@@ -1,4 +1,8 @@
 // Decides whether two stacks are the same puzzle, or just look the same.
+//
+// A function whose name ends in `_spec` is what the one without that ending is proved to equal.
+// It's for claims and never runs. It's written another way on purpose, so that one slip can't be in
+// both.
 import ./stack { Piece, Stack }
 
 // What has to match for two stacks to be alike. A shape is the pieces' kinds, sizes and places.
@@ -7,30 +11,33 @@ pub type Likeness = shape | shape_and_weights
 // Returns whether the stacks match, directly or as left-to-right mirror images. The order in which
 // they list their pieces doesn't matter.
 pub fn is_like(a: Stack, b: Stack, likeness: Likeness) -> Bool {
-  claim result == are_alike(a, b, likeness)
+  claim result == is_like_spec(a, b, likeness)
 
   // Each has just one piece on the ground, so a mirror could only be halfway between those.
   span = a.pieces[0].center + b.pieces[0].center
   prove every other: Int {
-    if is_mirrored_in(a, b, other, likeness) { other == span }
+    if is_mirrored_in_spec(a, b, other, likeness) { other == span }
   } by {
     only_the_first_is_on_the_ground(b)
   }
 
-  (has_copy(b, a, likeness) and has_copy(a, b, likeness))
-    or (has_mirror_image(b, a, span, likeness) and has_mirror_image(a, b, span, likeness))
+  (is_copied_in(a, b, likeness) and is_copied_in(b, a, likeness))
+    or (is_mirrored_in(a, b, span, likeness) and is_mirrored_in(b, a, span, likeness))
 }
 
-fn has_copy(stack: Stack, original: Stack, likeness: Likeness) -> Bool {
-  claim result == is_copied_in(original, stack, likeness)
+// Returns whether each piece of `a` has a twin in the same place in `b`.
+fn is_copied_in(a: Stack, b: Stack, likeness: Likeness) -> Bool {
+  claim result == is_copied_in_spec(a, b, likeness)
 
-  original.pieces.all(piece => has_twin(stack, piece, piece.center, likeness))
+  a.pieces.all(piece => has_twin(b, piece, piece.center, likeness))
 }
 
-fn has_mirror_image(stack: Stack, original: Stack, span: Int, likeness: Likeness) -> Bool {
-  claim result == is_mirrored_in(original, stack, span, likeness)
+// Returns whether each piece of `a` has a twin in `b`, across a mirror that stands at half of
+// `span`.
+fn is_mirrored_in(a: Stack, b: Stack, span: Int, likeness: Likeness) -> Bool {
+  claim result == is_mirrored_in_spec(a, b, span, likeness)
 
-  original.pieces.all(piece => has_twin(stack, piece, span - piece.center, likeness))
+  a.pieces.all(piece => has_twin(b, piece, span - piece.center, likeness))
 }
 
 // Returns whether the stack has a piece like this one, on the same row, with the given center.
@@ -44,13 +51,15 @@ fn has_twin(stack: Stack, piece: Piece, center: Int, likeness: Likeness) -> Bool
   })
 }
 
-pub spec fn are_alike(a: Stack, b: Stack, likeness: Likeness) -> Bool {
-  (is_copied_in(a, b, likeness) and is_copied_in(b, a, likeness)) or any span: Int {
-    is_mirrored_in(a, b, span, likeness) and is_mirrored_in(b, a, span, likeness)
+// The specs compare the pieces' edges where the code compares centers, and allow a mirror anywhere.
+
+pub spec fn is_like_spec(a: Stack, b: Stack, likeness: Likeness) -> Bool {
+  (is_copied_in_spec(a, b, likeness) and is_copied_in_spec(b, a, likeness)) or any span: Int {
+    is_mirrored_in_spec(a, b, span, likeness) and is_mirrored_in_spec(b, a, span, likeness)
   }
 }
 
-spec fn is_copied_in(a: Stack, b: Stack, likeness: Likeness) -> Bool {
+spec fn is_copied_in_spec(a: Stack, b: Stack, likeness: Likeness) -> Bool {
   every piece in a.pieces {
     any twin in b.pieces {
       are_twins(piece, twin, likeness)
@@ -60,8 +69,7 @@ spec fn is_copied_in(a: Stack, b: Stack, likeness: Likeness) -> Bool {
   }
 }
 
-// The mirror stands at half of `span`.
-spec fn is_mirrored_in(a: Stack, b: Stack, span: Int, likeness: Likeness) -> Bool {
+spec fn is_mirrored_in_spec(a: Stack, b: Stack, span: Int, likeness: Likeness) -> Bool {
   every piece in a.pieces {
     any twin in b.pieces {
       are_twins(piece, twin, likeness)

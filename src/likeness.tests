@@ -11,18 +11,16 @@ fn turned_seesaw(left: Int, middle: Int, right: Int) -> Stack {
   ])
 }
 
-fn is_repeat(a: Stack, b: Stack) -> Bool { is_like(a, b, :shape_and_weights) }
-
 test "a stack repeats itself, however its pieces are listed" {
   stack = seesaw(2, 1, 3)
-  expect is_repeat(stack, stack)
-  expect is_repeat(stack, built([0, 1, 4, 2, 3].map(at => stack.pieces[at])))
+  expect is_like(stack, stack, :shape_and_weights)
+  expect is_like(stack, built([0, 1, 4, 2, 3].map(at => stack.pieces[at])), :shape_and_weights)
 }
 
 test "a mirror image is a repeat only if the weights are mirrored too" {
-  expect is_repeat(seesaw(2, 1, 3), turned_seesaw(3, 1, 2))
-  expect not is_repeat(seesaw(2, 1, 3), turned_seesaw(2, 1, 3))
-  expect not is_repeat(seesaw(2, 1, 3), seesaw(3, 1, 2))
+  expect is_like(seesaw(2, 1, 3), turned_seesaw(3, 1, 2), :shape_and_weights)
+  expect not is_like(seesaw(2, 1, 3), turned_seesaw(2, 1, 3), :shape_and_weights)
+  expect not is_like(seesaw(2, 1, 3), seesaw(3, 1, 2), :shape_and_weights)
 }
 
 test "a shape is the same whatever it weighs, directly or as a mirror image" {
@@ -41,7 +39,8 @@ test "one other weight, place, width or piece makes a new stack, and all but a w
     else => pieces.push(box(2, 7, 1, on: 2))
   }
 
-  expect not is_repeat(stack, built(pieces)) and not is_repeat(built(pieces), stack)
+  expect not is_like(stack, built(pieces), :shape_and_weights)
+  expect not is_like(built(pieces), stack, :shape_and_weights)
   expect is_like(stack, built(pieces), :shape) == (change == 0)
   expect is_like(built(pieces), stack, :shape) == (change == 0)
 }
