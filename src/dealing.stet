@@ -40,13 +40,7 @@ pub fn deal(levels: [Level], students: Size, first: Int, example: Int? = none) -
   claim if succeeds { has_no_give_away(result) }
 
   // No number was passed over for another reason.
-  claim if succeeds {
-    every at, handout in result {
-      handout.role == :example or every lower in first..handout.number {
-        is_ruled_out(result, at, make_puzzle(handout.level, lower).stack)
-      }
-    }
-  }
+  claim if succeeds { has_no_needless_skip(result, first) }
 
   var set = List<Handout>()
   if example is some(number) {
@@ -55,24 +49,23 @@ pub fn deal(levels: [Level], students: Size, first: Int, example: Int? = none) -
   }
 
   for at in 0..students * levels.size {
-    invariant every place, handout in set {
-      handout.role == :example or every lower in first..handout.number {
-        is_ruled_out(set, place, make_puzzle(handout.level, lower).stack)
-      }
-    }
+    invariant has_no_needless_skip(set, first)
 
+    spec before = set
     set.push(next_handout(set, at / levels.size + 1, levels[at % levels.size], first))
+    prove has_no_needless_skip(set, first) by { one_more_adds_no_needless_skip(before, set, first) }
   }
 
   set
 }
 
+// Counts on from the last number that was dealt at this level, to the first that isn't ruled out.
 fn next_handout(set: [Handout], student: Int, level: Level, first: Int) -> Handout {
+  // That's safe because each number up to one that was dealt is ruled out by now.
   proved require every handout in set {
     if handout.role != :example {
-      handout.number >= first and every used in first..=handout.number {
-        is_ruled_out(set, set.size, make_puzzle(handout.level, used).stack)
-      }
+      handout.number >= first
+        and every used in first..=handout.number { is_ruled_out(set, handout.level, used) }
     }
   }
 
@@ -81,23 +74,19 @@ fn next_handout(set: [Handout], student: Int, level: Level, first: Int) -> Hando
       and result.level == level
       and result.number >= first
       and result.puzzle == make_puzzle(level, result.number)
-      and not is_ruled_out(set, set.size, result.puzzle.stack)
+      and not is_ruled_out(set, level, result.number)
   }
 
   // It only passes over what's ruled out, and only fails if there's nothing else left.
   claim every lower: Int {
-    if first <= lower and (fails or lower < result.number) {
-      is_ruled_out(set, set.size, make_puzzle(level, lower).stack)
-    }
+    if first <= lower and (fails or lower < result.number) { is_ruled_out(set, level, lower) }
   }
 
   // The example's number can be anywhere, so the count doesn't go on from it.
   latest = set.last_where(handout => handout.level == level and handout.role != :example)
   var number = if latest is some(handout) { number_after(handout.number) } else { first }
   loop {
-    invariant every lower in first..number {
-      is_ruled_out(set, set.size, make_puzzle(level, lower).stack)
-    }
+    invariant every lower in first..number { is_ruled_out(set, level, lower) }
 
     puzzle = make_puzzle(level, number)
     if not set.any(earlier => earlier.rules_out(puzzle.stack)) {
@@ -110,12 +99,12 @@ fn next_handout(set: [Handout], student: Int, level: Level, first: Int) -> Hando
 
 // Stacks of one shape often share their answer, so the example's key would be a hint for them all.
 fn Handout.rules_out(self, stack: Stack) -> Bool {
-  claim result
-    == (is_like_spec(@puzzle.stack, stack, :shape_and_weights)
-      or (@role == :example and is_like_spec(@puzzle.stack, stack, :shape)))
+  claim result == rules_out_spec(self, stack)
 
   is_like(@puzzle.stack, stack, if @role == :example { :shape } else { :shape_and_weights })
 }
+
+// The rules that the claims are stated in.
 
 pub spec fn has_no_repeats(set: [Handout]) -> Bool {
   every at, handout in set {
@@ -134,11 +123,32 @@ pub spec fn has_no_give_away(set: [Handout]) -> Bool {
   }
 }
 
-// The stack repeats one that was dealt before `at`, or has the shape of an example among those.
-spec fn is_ruled_out(set: [Handout], at: Int, stack: Stack) -> Bool {
-  any earlier, handout in set {
-    earlier < at
-      and (is_like_spec(handout.puzzle.stack, stack, :shape_and_weights)
-        or (handout.role == :example and is_like_spec(handout.puzzle.stack, stack, :shape)))
+// Each number from `first` up to a student's own was ruled out when that puzzle was dealt.
+spec fn has_no_needless_skip(set: [Handout], first: Int) -> Bool {
+  every at, handout in set {
+    handout.role == :example
+      or every lower in first..handout.number { is_ruled_out(set[..at], handout.level, lower) }
   }
+}
+
+// One of the handouts rules out the puzzle with this level and number.
+spec fn is_ruled_out(dealt: [Handout], level: Level, number: Int) -> Bool {
+  any handout in dealt { rules_out_spec(handout, make_puzzle(level, number).stack) }
+}
+
+// The stack repeats the handout's, or the handout is an example and the stack has its shape.
+spec fn rules_out_spec(handout: Handout, stack: Stack) -> Bool {
+  is_like_spec(handout.puzzle.stack, stack, :shape_and_weights)
+    or (handout.role == :example and is_like_spec(handout.puzzle.stack, stack, :shape))
+}
+
+// `deal` can be proved without this step, but only by a long search.
+proof fn one_more_adds_no_needless_skip(before: [Handout], after: [Handout], first: Int) {
+  require after.size == before.size + 1, after[..before.size] == before
+  require has_no_needless_skip(before, first)
+  require every lower in first..after[before.size].number {
+    is_ruled_out(before, after[before.size].level, lower)
+  }
+
+  claim has_no_needless_skip(after, first)
 }
