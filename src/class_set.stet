@@ -3,9 +3,8 @@ import markup
 import ./balance
 import ./dealing { Handout, has_no_give_away, has_no_repeats }
 import ./key
-import ./levels { name_of }
 import ./likeness { is_like_spec }
-import ./names { piece_name }
+import ./names { piece_name, puzzle_name }
 import ./sheet
 
 // The worked example's key follows its sheet here, where the class will see it.
@@ -44,11 +43,11 @@ pub fn keys(set: [Handout]) -> Text {
 }
 
 fn sheet_page(handout: Handout) -> Html {
-  sheet.draw(handout.puzzle.stack, name_of(handout.level, handout.number), page_label(handout))
+  sheet.draw(handout.puzzle.stack, puzzle_name(handout.level, handout.number), page_label(handout))
 }
 
 fn key_page(handout: Handout) -> Html {
-  key.draw(handout.puzzle, name_of(handout.level, handout.number), page_label(handout))
+  key.draw(handout.puzzle, puzzle_name(handout.level, handout.number), page_label(handout))
 }
 
 fn page_label(handout: Handout) -> Text {

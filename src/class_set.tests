@@ -58,22 +58,22 @@ test "the example's line comes first, and then each student's, in the same form"
     """
 }
 
-// Returns what's in a file's body, without the lines that name the students, and then those names.
-fn pages_and_students(file: Str) -> (Text, Text) {
+// Returns what's in a file's body, without the pages' labels, and then those labels.
+fn pages_and_labels(file: Str) -> (Text, Text) {
   (_, some(body)) = file.cut_text("<body>\n") else panic("the file has no body")
-  var pages = "", students = List<Text>()
+  var pages = "", labels = List<Text>()
   for line in body.cut_text("</body>").0.lines() {
     if line.contains(`class="student"`) {
-      students.push((line.cut('>').1 else never).trim_suffix("</text>"))
+      labels.push((line.cut('>').1 else never).trim_suffix("</text>"))
     } else {
       pages.add("{line}\n")
     }
   }
 
-  (pages, students.join(", "))
+  (pages, labels.join(", "))
 }
 
-test "each file has the single pages in dealing order, with only the students added" {
+test "each file has the single pages in dealing order, with only the labels added" {
   set = deal([:easy, :medium], 2, 7)
   puzzle_names = ["7 (easy)", "7 (medium)", "8 (easy)", "8 (medium)"]
   var single_sheets = "", single_keys = ""
@@ -82,9 +82,9 @@ test "each file has the single pages in dealing order, with only the students ad
     single_keys.add(key.draw(set[at].puzzle, name).xml())
   }
 
-  students: Text = "Student 1, Student 1, Student 2, Student 2"
-  expect pages_and_students(sheets(set)) == (single_sheets, students)
-  expect pages_and_students(keys(set)) == (single_keys, students)
+  labels: Text = "Student 1, Student 1, Student 2, Student 2"
+  expect pages_and_labels(sheets(set)) == (single_sheets, labels)
+  expect pages_and_labels(keys(set)) == (single_keys, labels)
 }
 
 test "the example's sheet and key come once, before the students' sheets, and not among the keys" {
@@ -94,8 +94,8 @@ test "the example's sheet and key come once, before the students' sheets, and no
   example_pages =
     sheet.draw(example.stack, "900 (medium)").xml() + key.draw(example, "900 (medium)").xml()
 
-  (student_pages, students) = pages_and_students(sheets(plain))
-  expect pages_and_students(sheets(set))
-    == (example_pages + student_pages, "Worked example, Worked example, {students}")
+  (student_pages, labels) = pages_and_labels(sheets(plain))
+  expect pages_and_labels(sheets(set))
+    == (example_pages + student_pages, "Worked example, Worked example, {labels}")
   expect keys(set) == keys(plain)
 }

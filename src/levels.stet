@@ -27,8 +27,6 @@ pub fn number_after(number: Int, steps: Int = 1) -> Int {
   number.checked_add(steps) else fail OutOfNumbers {}
 }
 
-pub fn name_of(level: Level, number: Int) -> Text { "{number} ({level.name})" }
-
 // The same level and number always give the same puzzle.
 pub fn make_puzzle(level: Level, number: Int) -> Puzzle uses nothing {
   claim result.stack.uncovered_boxes().size == level.choices

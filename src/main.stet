@@ -4,7 +4,8 @@ import io
 import ./class_set
 import ./dealing { deal }
 import ./key
-import ./levels { Level, OutOfNumbers, make_puzzle, name_of, number_after }
+import ./levels { Level, OutOfNumbers, make_puzzle, number_after }
+import ./names { puzzle_name }
 import ./saving { save_batch, save_class_set }
 import ./sheet
 
@@ -49,10 +50,14 @@ Class is cli.Cli { out as "-o --out FOLDER", example as "--example NUMBER" }
 
 fn run(command: Command) {
   match command {
-    :sheet(level, number) =>
-      io.write_stdout(sheet.draw(make_puzzle(level, number).stack, name_of(level, number)).xml())
-    :key(level, number) =>
-      io.write_stdout(key.draw(make_puzzle(level, number), name_of(level, number)).xml())
+    :sheet(level, number) => {
+      stack = make_puzzle(level, number).stack
+      io.write_stdout(sheet.draw(stack, puzzle_name(level, number)).xml())
+    }
+    :key(level, number) => {
+      puzzle = make_puzzle(level, number)
+      io.write_stdout(key.draw(puzzle, puzzle_name(level, number)).xml())
+    }
     :save(level, batch) => {
       last = number_after(batch.first, steps: batch.count - 1)
       save_batch(batch.out.path(), level, batch.first, last)

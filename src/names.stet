@@ -1,6 +1,10 @@
-// What the pieces are called, and the rows and columns of the table of working. Every page takes
-// them from here, so that a student's work can be matched with the key.
+// What a puzzle and its pieces are called, and the rows and columns of the table of working. Every
+// page takes them from here, so that a student's work can be matched with the key.
+import ./levels { Level }
 import ./stack { Stack }
+
+// Returns a name such as "7 (hard)", for a page's heading.
+pub fn puzzle_name(level: Level, number: Int) -> Text { "{number} ({level.name})" }
 
 // Returns the letter of the uncovered box that's this many places from the left.
 pub fn choice_letter(place: Int) -> Text { "{Char(u8(Int('A') + place))}" }

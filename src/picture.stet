@@ -118,17 +118,6 @@ fn hive_details(box: Frame, has_hand_hold: Bool) -> Html {
     """
 }
 
-// A round tag that floats above an uncovered box.
-pub fn letter_tag(box: Piece, letter: Str) -> Html {
-  x = x_of(box.center)
-  y = y_of(box.top()) - 20
-  """
-    <circle cx="{x}" cy="{y}" r="14" fill="{ink}"/>
-    <text class="choice" x="{x}" y="{y + 6}" font-size="18" font-weight="bold" fill="white">{letter}</text>
-
-    """
-}
-
 pub const page_width = 760
 pub const page_height = 1012
 

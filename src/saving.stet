@@ -5,7 +5,8 @@ import io
 import ./class_set
 import ./dealing { Handout, has_no_give_away, has_no_repeats }
 import ./key
-import ./levels { Level, make_puzzle, name_of }
+import ./levels { Level, make_puzzle }
+import ./names { puzzle_name }
 import ./sheet
 
 // Saves the puzzles from `first` to `last`, and stops at the first page that can't be saved.
@@ -17,7 +18,7 @@ pub fn save_batch(folder: Path, level: Level, first: Int, last: Int) {
 // The key is saved first, so that a run that's cut short never leaves a sheet without its key.
 fn save_puzzle(folder: Path, level: Level, number: Int) {
   puzzle = make_puzzle(level, number)
-  name = name_of(level, number)
+  name = puzzle_name(level, number)
   io.save("{folder}/{level.name}-{number}-key.svg", key.draw(puzzle, name).xml())
   io.save("{folder}/{level.name}-{number}-sheet.svg", sheet.draw(puzzle.stack, name).xml())
 }

@@ -47,18 +47,18 @@ fn stack_picture(stack: Stack) -> Html {
   var parts = List<Html>()
   for at, piece in stack.pieces {
     parts.push(picture.body(piece, picture.paint_of(piece), has_hand_hold: choices.has(at)))
-    parts.push(label(piece))
+    parts.push(weight_and_position(piece))
     if not choices.has(at) { parts.push(support_name(piece, piece_name(stack, at))) }
   }
 
   for place, box in choices {
-    parts.push(picture.letter_tag(stack.pieces[box], choice_letter(place)))
+    parts.push(letter_tag(stack.pieces[box], choice_letter(place)))
   }
 
   picture.scene(stack, Frame { x: 20, y: 230, width: 720, height: 440 }, parts)
 }
 
-fn label(piece: Piece) -> Html {
+fn weight_and_position(piece: Piece) -> Html {
   x = x_of(piece.center)
   y = y_of(piece.bottom)
   match piece.kind {
@@ -85,6 +85,17 @@ fn support_name(piece: Piece, name: Str) -> Html {
 
   """
     <text class="name" x="{x}" y="{y_of(piece.top()) + drop}" font-size="15" font-style="italic">{name}</text>
+
+    """
+}
+
+// A round tag that floats above an uncovered box.
+fn letter_tag(box: Piece, letter: Str) -> Html {
+  x = x_of(box.center)
+  y = y_of(box.top()) - 20
+  """
+    <circle cx="{x}" cy="{y}" r="14" fill="{ink}"/>
+    <text class="choice" x="{x}" y="{y + 6}" font-size="18" font-weight="bold" fill="white">{letter}</text>
 
     """
 }

@@ -3,8 +3,8 @@ import ./samples { built, seesaw, two_planks }
 
 test "the sheet shows every weight and position, and a letter for each choice" {
   svg = draw(seesaw(8, 9, 3), "1 (easy)").xml()
-  for label in ["5 kg", "2 kg", "8 kg", "9 kg", "3 kg", "at 2", "at 7", "at 10"] {
-    expect svg.count(">{label}<") == 1
+  for figure in ["5 kg", "2 kg", "8 kg", "9 kg", "3 kg", "at 2", "at 7", "at 10"] {
+    expect svg.count(">{figure}<") == 1
   }
 
   expect svg.count(">at 6<") == 2
