@@ -2,7 +2,8 @@
 import markup
 import ./balance { Load, Side, carries, load_on }
 import ./names { case_name, full_name, piece_name, table_cases, table_rows }
-import ./picture { Frame, column_width, faint_ink, ink, x_of, y_of }
+import ./page { content_width, faint_ink, ink, margin }
+import ./picture { Frame, column_width, x_of, y_of }
 import ./puzzle { Puzzle, Tip, outcome }
 import ./stack { Piece, Stack }
 
@@ -28,13 +29,13 @@ pub fn draw(puzzle: Puzzle, name: Str, page_label: Str? = none) -> Html {
   panel_rows = cases.size.ceil_div(2)
   height = min(full_panel_height(stack) + panel_gap, most_panels_height / panel_rows)
   for index, taken in cases {
-    x = 20 + (index % 2) * (panel_width + 12)
+    x = margin + (index % 2) * (panel_width + 12)
     y = panels_top + (index / 2) * height
     parts.push(panel(stack, taken, Frame { x, y, width: panel_width, height: height - panel_gap }))
   }
 
   parts.push(working(stack, cases, panels_top + panel_rows * height))
-  picture.page("Which Box Can Go? Key to puzzle {name}", page_label, parts)
+  page.draw("Which Box Can Go? Key to puzzle {name}", page_label, parts)
 }
 
 // At this height a picture is as wide as its panel, so any more would be left empty.
@@ -45,8 +46,8 @@ fn full_panel_height(stack: Stack) -> Int {
 
 fn heading(name: Str, answer: Str) -> Html {
   """
-    <text x="20" y="44" font-size="24" font-weight="bold">The bear can take box <tspan class="answer" fill="{safe_color}">{answer}</tspan></text>
-    <text x="20" y="68" font-size="14" fill="{faint_ink}">Which Box Can Go? Key to puzzle {name}</text>
+    <text x="{margin}" y="44" font-size="24" font-weight="bold">The bear can take box <tspan class="answer" fill="{safe_color}">{answer}</tspan></text>
+    <text x="{margin}" y="68" font-size="14" fill="{faint_ink}">Which Box Can Go? Key to puzzle {name}</text>
     <g font-size="11">
     <path d="M540 15l-5 10h10z" fill="{safe_color}"/><text x="554" y="25">a balance point that's supported</text>
     <path d="M540 31l-5 10h10z" fill="{tipping_paint}" stroke="{tip_color}" stroke-width="1.5"/><text x="554" y="41">one that's past an edge</text>
@@ -218,8 +219,7 @@ fn pointer(piece: Piece, load: Load) -> Html {
 // The size of the table's type, and whether each division has its result on a second line.
 data TableStyle { size: Int, is_wrapped: Bool }
 
-const table_width = picture.page_width - 40
-const table_bottom = picture.page_height - 6
+const table_bottom = page.height - 6
 
 // The table is measured in hundredths of its type's size, from the widths of Helvetica Bold.
 fn TableStyle.length(self, hundredths: Int) -> Int { @size * hundredths / 100 }
@@ -278,7 +278,7 @@ fn largest_style(rows: Int, cases: Int, digits: Int, height: Int) -> TableStyle 
   for size in reverse 11..=24 {
     for is_wrapped in [false, true] {
       style = TableStyle { size, is_wrapped }
-      if 2 * style.label_width() + cases * style.case_width(digits) <= table_width
+      if 2 * style.label_width() + cases * style.case_width(digits) <= content_width
           and style.headings_height() + rows * style.row_height() <= height {
         return style
       }
@@ -297,9 +297,9 @@ fn working(stack: Stack, cases: [Size?], top: Int) -> Html {
   digits = "{whole.moment}{whole.weight}".size
   style = largest_style(rows.size, cases.size, digits, table_bottom - table_top)
 
-  edges_x = 20 + style.label_width()
+  edges_x = margin + style.label_width()
   first_x = edges_x + style.label_width()
-  case_width = (table_width - 2 * style.label_width()) / cases.size
+  case_width = (content_width - 2 * style.label_width()) / cases.size
   baseline = style.length(112)
 
   headings_y = table_top + baseline
@@ -314,10 +314,10 @@ fn working(stack: Stack, cases: [Size?], top: Int) -> Html {
     y = row_top + baseline
     Load { left, right, .. } = load_on(stack, at, none)
     cells.push("""
-      <line x1="20" y1="{row_top}" x2="740" y2="{row_top}" stroke="#d8e2ea"/>
+      <line x1="{margin}" y1="{row_top}" x2="{margin + content_width}" y2="{row_top}" stroke="#d8e2ea"/>
 
       """)
-    cells.push(style.line("support", full_name(stack, at), 20, y, is_bold: true))
+    cells.push(style.line("support", full_name(stack, at), margin, y, is_bold: true))
     cells.push(style.line("edges", "{left} to {right}", edges_x, y, is_bold: false))
     for index, taken in cases {
       cells.push(division(load_on(stack, at, taken), first_x + index * case_width, y, style))
@@ -325,7 +325,7 @@ fn working(stack: Stack, cases: [Size?], top: Int) -> Html {
   }
 
   """
-    <text x="20" y="{top + 10}" font-size="12" fill="{faint_ink}">The balance point of each piece with all that it carries: (sum of weight × position) ÷ (sum of weights), to two places.</text>
+    <text x="{margin}" y="{top + 10}" font-size="12" fill="{faint_ink}">The balance point of each piece with all that it carries: (sum of weight × position) ÷ (sum of weights), to two places.</text>
     <g class="working" font-size="{style.size}">
     {cells}</g>
 

@@ -1,15 +1,13 @@
-// Draws a stack on its grid. The sheet and the key each add their own labels and marks.
+// Draws a stack on its grid. The sheet and the key each add their own text and marks.
 import markup
+import ./page { ink }
 import ./stack { Piece, Stack }
 
 // A picture has its own units, and is scaled to fit its frame. The ground is at y = 0.
 pub const column_width = 28
 pub const row_height = 18
 
-pub const ink = "#33271c"
-pub const faint_ink = "#75685a"
-
-// A rectangle on the page.
+// A rectangle, in the page's units or a picture's.
 pub data Frame { x: Int, y: Int, width: Int, height: Int }
 
 pub fn x_of(column: Int) -> Int { column * column_width }
@@ -114,31 +112,6 @@ fn hive_details(box: Frame, has_hand_hold: Bool) -> Html {
 
   """
     <g fill="{ink}" opacity="0.3">{details}</g>
-
-    """
-}
-
-pub const page_width = 760
-pub const page_height = 1012
-
-// Returns a whole SVG page, of a size that fits both A4 and US Letter paper. In a class set, a
-// label to the right of the heading says who it's for. Where there's no Helvetica or Arial, the
-// font may be as wide as DejaVu Sans, so all text has to have room for that.
-pub fn page(title: Str, label: Str?, content: [Html]) -> Html {
-  label_text: Html = if label is some(words) {
-    """
-      <text class="student" x="518" y="44" font-size="16" font-weight="bold" text-anchor="end">{words}</text>
-
-      """
-  } else {
-    ""
-  }
-
-  """
-    <svg xmlns="http://www.w3.org/2000/svg" width="190mm" height="253mm" viewBox="0 0 {page_width} {page_height}" font-family="Helvetica, Arial, sans-serif" fill="{ink}">
-    <title>{title}</title>
-    <rect width="{page_width}" height="{page_height}" fill="white"/>
-    {label_text}{Html.join(content)}</svg>
 
     """
 }

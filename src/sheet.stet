@@ -2,7 +2,8 @@
 import markup
 import ./balance
 import ./names { case_name, choice_letter, full_name, piece_name, table_cases, table_rows }
-import ./picture { Frame, faint_ink, ink, x_of, y_of }
+import ./page { content_width, faint_ink, ink, margin }
+import ./picture { Frame, x_of, y_of }
 import ./stack { Piece, Stack }
 
 const bear: Html = embed "bear.svg"
@@ -14,7 +15,7 @@ pub fn draw(stack: Stack, name: Str, page_label: Str? = none) -> Html {
   claim never uses balance.load_on
 
   choices = stack.uncovered_boxes().size
-  picture.page("Which Box Can Go? Puzzle {name}", page_label, [
+  page.draw("Which Box Can Go? Puzzle {name}", page_label, [
     heading(name, choices),
     stack_picture(stack),
     answer_area(choices),
@@ -24,18 +25,18 @@ pub fn draw(stack: Stack, name: Str, page_label: Str? = none) -> Html {
 
 fn heading(name: Str, choices: Int) -> Html {
   """
-    <text x="20" y="50" font-size="30" font-weight="bold">Which Box Can Go?</text>
-    <text x="20" y="74" font-size="14" fill="{faint_ink}">Puzzle {name}</text>
+    <text x="{margin}" y="50" font-size="30" font-weight="bold">Which Box Can Go?</text>
+    <text x="{margin}" y="74" font-size="14" fill="{faint_ink}">Puzzle {name}</text>
     <text x="330" y="74" font-size="14" fill="{faint_ink}">Name</text>
     <line x1="378" y1="76" x2="596" y2="76" stroke="{faint_ink}"/>
     <g font-size="17">
-    <text x="20" y="114">A hungry bear wants to lift one of the hive boxes A to {choice_letter(choices - 1)} off this stack.</text>
-    <text x="20" y="138" font-weight="bold">Which one can it take without toppling the rest?</text>
+    <text x="{margin}" y="114">A hungry bear wants to lift one of the hive boxes A to {choice_letter(choices - 1)} off this stack.</text>
+    <text x="{margin}" y="138" font-weight="bold">Which one can it take without toppling the rest?</text>
     </g>
     <g font-size="13.5" fill="{faint_ink}">
-    <text x="20" y="166">Nothing is fixed down. Each box and plank shows its weight, and the position of its center.</text>
-    <text x="20" y="185">A piece stays put if the balance point of that piece and all that it carries lies between the</text>
-    <text x="20" y="204">edges of the stretch where it touches its support. Check every level, down to the ground.</text>
+    <text x="{margin}" y="166">Nothing is fixed down. Each box and plank shows its weight, and the position of its center.</text>
+    <text x="{margin}" y="185">A piece stays put if the balance point of that piece and all that it carries lies between the</text>
+    <text x="{margin}" y="204">edges of the stretch where it touches its support. Check every level, down to the ground.</text>
     </g>
     <g transform="translate(650 18) scale(0.7)">{bear}</g>
 
@@ -55,7 +56,7 @@ fn stack_picture(stack: Stack) -> Html {
     parts.push(letter_tag(stack.pieces[box], choice_letter(place)))
   }
 
-  picture.scene(stack, Frame { x: 20, y: 230, width: 720, height: 440 }, parts)
+  picture.scene(stack, Frame { x: margin, y: 230, width: content_width, height: 440 }, parts)
 }
 
 fn weight_and_position(piece: Piece) -> Html {
@@ -112,8 +113,8 @@ fn answer_area(choices: Int) -> Html {
   }
 
   """
-    <text x="20" y="700" font-size="17" font-weight="bold">The bear can take box</text>
-    <text x="20" y="733" font-size="13.5" fill="{faint_ink}">Show your work. Balance point = (sum of weight × position) ÷ (sum of weights)</text>
+    <text x="{margin}" y="700" font-size="17" font-weight="bold">The bear can take box</text>
+    <text x="{margin}" y="733" font-size="13.5" fill="{faint_ink}">Show your work. Balance point = (sum of weight × position) ÷ (sum of weights)</text>
     {parts}
     """
 }
@@ -129,7 +130,7 @@ fn blank_table(stack: Stack) -> Html {
   cases = table_cases(stack)
   name_width = 60
   edges_width = 72
-  case_width = (picture.page_width - 40 - name_width - edges_width) / cases.size
+  case_width = (content_width - name_width - edges_width) / cases.size
   var columns: List<(Text, Int)> = [("", name_width), ("Edges", edges_width)]
   for taken in cases { columns.push((case_name(stack, taken), case_width)) }
 
@@ -140,7 +141,7 @@ fn blank_table(stack: Stack) -> Html {
 
   var cells = List<Html>(), y = table_top
   for row, (row_name, height) in rows {
-    var x = 20
+    var x = margin
     for column, (column_name, width) in columns {
       name = if row == 0 { column_name } else if column == 0 { row_name } else { "" }
       cells.push(cell(Frame { x, y, width, height }, name))
