@@ -1,16 +1,19 @@
 // The teacher's page. It has the answer and a legend, then a panel for the starting stack and for
 // each choice, and then the table of working.
 import markup
-import ./key_panel { panel_width, safe_color, stretch_color, tip_color, tipping_paint }
+import ./key_panel { safe_color, stretch_color, tip_color, tipping_paint }
 import ./key_table
 import ./names { piece_name, table_cases }
-import ./page { faint_ink, margin }
+import ./page { content_width, faint_ink, margin }
 import ./picture { Frame }
 import ./puzzle { Puzzle }
 
-pub const panels_top = 84
-pub const most_panels_height = 730
-const panel_gap = 8
+// The panels are in two columns, between the heading and the table.
+const panels_top = 84
+const most_panels_height = key_table.lowest_top - panels_top
+const column_gap = 12
+const row_gap = 8
+const panel_width = (content_width - column_gap) / 2
 
 // `name` says which puzzle this is, as in "7 (hard)".
 pub fn draw(puzzle: Puzzle, name: Str, page_label: Str? = none) -> Html {
@@ -18,20 +21,16 @@ pub fn draw(puzzle: Puzzle, name: Str, page_label: Str? = none) -> Html {
   cases = table_cases(stack)
 
   var parts: List<Html> = [heading(name, piece_name(stack, puzzle.answer))]
-  panel_rows = cases.size.ceil_div(2)
-  height = min(key_panel.full_height(stack) + panel_gap, most_panels_height / panel_rows)
+  rows = cases.size.ceil_div(2)
+  row_height = min(key_panel.full_height(stack, panel_width) + row_gap, most_panels_height / rows)
   for index, taken in cases {
-    x = margin + (index % 2) * (panel_width + 12)
-    y = panels_top + (index / 2) * height
-    parts.push(key_panel.draw(stack, taken, Frame {
-      x,
-      y,
-      width: panel_width,
-      height: height - panel_gap,
-    }))
+    x = margin + (index % 2) * (panel_width + column_gap)
+    y = panels_top + (index / 2) * row_height
+    frame = Frame { x, y, width: panel_width, height: row_height - row_gap }
+    parts.push(key_panel.draw(stack, taken, frame))
   }
 
-  parts.push(key_table.draw(stack, cases, panels_top + panel_rows * height))
+  parts.push(key_table.draw(stack, cases, top: panels_top + rows * row_height))
   page.draw("Which Box Can Go? Key to puzzle {name}", page_label, parts)
 }
 

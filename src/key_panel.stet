@@ -15,14 +15,17 @@ pub const stretch_color = "#1f6fe0"
 pub const tipping_paint = "#f9c9c2"
 const resting_paint = "#f6efe0"
 
-pub const panel_width = 354
-const scene_width = panel_width - 8
-const captions_height = 46
+// The picture has all of the panel but the captions above it, and a little padding inside the
+// border.
+const captions_height = 44
+const side_padding = 4
+const bottom_padding = 2
 
 // At this height a picture is as wide as its panel, so any more would be left empty.
-pub fn full_height(stack: Stack) -> Int {
+pub fn full_height(stack: Stack, panel_width: Int) -> Int {
   view = picture.view_of(stack)
-  captions_height + (view.height * scene_width).ceil_div(view.width)
+  picture_width = panel_width - 2 * side_padding
+  captions_height + (view.height * picture_width).ceil_div(view.width) + bottom_padding
 }
 
 pub fn draw(stack: Stack, taken: Size?, frame: Frame) -> Html {
@@ -35,10 +38,10 @@ pub fn draw(stack: Stack, taken: Size?, frame: Frame) -> Html {
   color = if tip is none { safe_color } else { tip_color }
   border_width = if tip is none and taken is not none { 3 } else { 1 }
   inside = Frame {
-    x: frame.x + 4,
-    y: frame.y + 44,
-    width: scene_width,
-    height: frame.height - captions_height,
+    x: frame.x + side_padding,
+    y: frame.y + captions_height,
+    width: frame.width - 2 * side_padding,
+    height: frame.height - captions_height - bottom_padding,
   }
 
   """

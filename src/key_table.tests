@@ -1,4 +1,4 @@
-import ./key { key_to, most_panels_height, panels_top }
+import ./key { key_to }
 import ./samples { seesaw }
 
 // Takes out the tags that put a division's result on a second line.
@@ -22,6 +22,5 @@ test "the table works out every support's balance point, and stresses those that
 
 // Eleven boxes and three planks weigh at most 111 kg, and none is past 25, so that's seven digits.
 test "the largest table fits under the tallest panels" {
-  height = table_bottom - (panels_top + most_panels_height + 17)
-  expect largest_style(9, 6, 7, height) == TableStyle { size: 11, is_wrapped: false }
+  expect largest_style(9, 6, 7, lowest_top) == TableStyle { size: 11, is_wrapped: false }
 }
