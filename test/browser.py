@@ -5,6 +5,8 @@ import subprocess
 import sys
 from pathlib import Path
 
+from program import run
+
 
 def skip(reason):
     Path(os.environ["SKIP_FILE"]).write_text(reason)
@@ -16,7 +18,7 @@ if not shutil.which("chromium"):
 
 
 def saved_file(arguments, file):
-    subprocess.run([os.environ["PROGRAM"], "class", *arguments.split(), "-o", "set"], check=True, stdout=subprocess.DEVNULL)
+    run("class", *arguments.split(), "-o", "set")
     return Path(f"set/{file}.html").read_text("utf-8")
 
 

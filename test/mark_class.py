@@ -5,19 +5,14 @@ It shares nothing with the program. The stacks are read from their pictures by s
 """
 import os
 import re
-import subprocess
 import sys
 import xml.etree.ElementTree as xml
 from functools import cache
 from pathlib import Path
 
 sys.dont_write_bytecode = True
+from program import run
 from solve_sheets import find, number, read_sheet
-
-
-def run(*arguments):
-    command = [os.environ["PROGRAM"], *map(str, arguments)]
-    return subprocess.run(command, check=True, stdout=subprocess.PIPE, text=True).stdout
 
 
 @cache

@@ -1,4 +1,4 @@
-// Runs in a class set's file, and replaces its body with a list of what's wrong with the text.
+// Runs in a class set's file, and replaces its body with a report of its labels and its text's faults.
 const pen = document.createElement("canvas").getContext("2d");
 
 // Returns the upright box on the screen that holds this one of the element's.
@@ -49,4 +49,16 @@ function faultsOf(page) {
   return faults.map(fault => `${page.querySelector("title").textContent}: ${fault}`);
 }
 
-document.body.textContent = JSON.stringify([...document.querySelectorAll("body > svg")].flatMap(faultsOf));
+// Returns the words of each label, such as "Student 3", and then of any other text within 4 pixels of it.
+function labelsOf(page) {
+  const margin = 4, texts = [...page.querySelectorAll("text")];
+  return [...page.querySelectorAll(".student")].map(label => {
+    const { left, top, right, bottom } = label.getBoundingClientRect();
+    const room = { left: left - margin, top: top - margin, right: right + margin, bottom: bottom + margin };
+    const near = texts.filter(text => text != label && meets(room, text.getBoundingClientRect()));
+    return [label, ...near].map(text => text.textContent);
+  });
+}
+
+const pages = [...document.querySelectorAll("body > svg")];
+document.body.textContent = JSON.stringify({ labels: pages.flatMap(labelsOf), faults: pages.flatMap(faultsOf) });

@@ -7,13 +7,14 @@ and balance points are exact fractions. An argument sets how many puzzles of eac
 import cmath
 import itertools
 import math
-import os
 import re
-import subprocess
 import sys
 import xml.etree.ElementTree as xml
 from fractions import Fraction
 from functools import cache
+
+sys.dont_write_bytecode = True
+from program import run
 
 CHOICES_AND_PLANKS = {"easy": (3, 1), "medium": (4, 2), "hard": (5, 3)}
 
@@ -469,7 +470,7 @@ def check_puzzle(level, sheet, key):
 if __name__ == "__main__":
     count = int(sys.argv[1]) if len(sys.argv) > 1 else 100
     for level in CHOICES_AND_PLANKS:
-        subprocess.run([os.environ["PROGRAM"], "save", level, "-o", level, "--count", str(count)], check=True)
+        run("save", level, "-o", level, "--count", count)
         answers = ""
         for puzzle in range(1, count + 1):
             sheet, key = (xml.parse(f"{level}/{level}-{puzzle}-{page}.svg").getroot() for page in ("sheet", "key"))
