@@ -41,8 +41,8 @@ def mark(sheet, pieces, choices):
     names = find(sheet, "name")
 
     def name_of(piece):
-        x, y, width, height = piece.outline
-        [name] = [n.text for n in names if x < number(n, "x") < x + width and y < number(n, "y") < y + height]
+        box = piece.outline
+        [name] = [n.text for n in names if box.left < number(n, "x") < box.right and box.top < number(n, "y") < box.bottom]
         return name
 
     highest_first = sorted(pieces, key=lambda p: -p.bottom)

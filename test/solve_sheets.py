@@ -4,7 +4,6 @@
 It shares nothing with the program: positions come from the ruler, supports from which shapes touch,
 and balance points are exact fractions. An argument sets how many puzzles of each level to try.
 """
-import cmath
 import itertools
 import math
 import re
@@ -14,6 +13,7 @@ from fractions import Fraction
 from functools import cache
 
 sys.dont_write_bytecode = True
+from geometry import circle, grown, is_inside, overlaps, point, polygon, rectangle, turned
 from program import run
 
 CHOICES_AND_PLANKS = {"easy": (3, 1), "medium": (4, 2), "hard": (5, 3)}
@@ -33,7 +33,15 @@ def number(element, name):
 
 
 def outline(shape):
-    return tuple(number(shape, name) for name in ("x", "y", "width", "height"))
+    return rectangle(*(float(shape.get(name)) for name in ("x", "y", "width", "height")))
+
+
+def anchor(text):
+    return point(float(text.get("x")), float(text.get("y")))
+
+
+def view_of(svg):
+    return rectangle(*map(float, svg.get("viewBox").split()))
 
 
 def read_ruler(root):
@@ -41,7 +49,7 @@ def read_ruler(root):
     marks = {int(mark.text): number(mark, "x") for mark in find(root, "ruler")}
     step = marks[1] - marks[0]
     assert all(x == marks[0] + position * step for position, x in marks.items())
-    return lambda x: (x - marks[0]) / step
+    return lambda x: (Fraction(x) - marks[0]) / step
 
 
 class Piece:
@@ -174,9 +182,9 @@ def check_stretches(group, position_of, color, pieces):
     """Checks that a bar runs along the foot of each of these pieces, just where it touches its support."""
     marked = []
     for bar in find(group, "stretch"):
-        x, y, width, height = outline(bar)
-        edges = (position_of(x), position_of(x + width))
-        [piece] = [p for p in pieces if p.edges == edges and -p.bottom in (y, y + height)]
+        box = outline(bar)
+        edges = (position_of(box.left), position_of(box.right))
+        [piece] = [p for p in pieces if p.edges == edges and -p.bottom in (box.top, box.bottom)]
         assert bar.get("fill") == color
         marked.append(piece)
     assert len(marked) == len(set(marked)) == len(pieces)
@@ -232,17 +240,15 @@ def check_panel(panel, legend, pieces, named, letter, taken):
     check_stretches(tilted, position_of, stretch_fill, [p for p in piece.load(taken)[1:] if p.above])
 
 
-def corners_of(element):
+def room_of(element):
     """Returns the convex polygon that a piece, a letter or a mark takes up, or none for anything else."""
     if element.get("class") in ("box", "plank", "stretch"):
-        return rectangle(*map(float, outline(element)))
+        return outline(element)
     if element.get("class") == "pivot":
-        x, y, radius = (float(element.get(name)) for name in ("cx", "cy", "r"))
-        angles = [math.radians(degrees) for degrees in range(0, 360, 30)]
-        return [(x + radius * math.cos(angle), y + radius * math.sin(angle)) for angle in angles]
+        return circle(*(float(element.get(name)) for name in ("cx", "cy", "r")))
     if element.get("class") == "balance":
         x, y, dx, dy, base = map(float, re.fullmatch(r"M(\S+) (\S+)l(\S+) (\S+)h(\S+)z", element.get("d")).groups())
-        return [(x, y), (x + dx, y + dy), (x + dx + base, y + dy)]
+        return polygon([(x, y), (x + dx, y + dy), (x + dx + base, y + dy)])
     if re.fullmatch("[A-Za-z]", element.text or ""):
         # These are the sizes of Helvetica Bold's letters, and the width is that of its w.
         x, y, size = (float(element.get(name)) for name in ("x", "y", "font-size"))
@@ -252,37 +258,17 @@ def corners_of(element):
     return None
 
 
-def rectangle(x, y, width, height):
-    return [(x, y), (x + width, y), (x + width, y + height), (x, y + height)]
-
-
 def painted(group):
     """Returns each element with its polygon as it's seen, after any tilt, in the order of painting."""
     shapes = []
     for element in group:
-        corners = corners_of(element)
-        shapes += [(element, corners)] if corners else painted(element)
+        room = room_of(element)
+        shapes += [(element, room)] if room else painted(element)
     if group.get("class") != "tipping":
         return shapes
 
-    degrees, pivot_x, pivot_y = map(float, read_tilt(group))
-    pivot, turn = complex(pivot_x, pivot_y), cmath.rect(1, math.radians(degrees))
-
-    def tilted(corner):
-        point = pivot + (complex(*corner) - pivot) * turn
-        return point.real, point.imag
-
-    return [(element, list(map(tilted, corners))) for element, corners in shapes]
-
-
-def overlaps(first, second):
-    """Two convex polygons overlap unless they're apart when seen along a side of one of them."""
-    for polygon in (first, second):
-        for (x1, y1), (x2, y2) in zip(polygon, polygon[1:] + polygon[:1]):
-            a, b = ([x * (y2 - y1) - y * (x2 - x1) for x, y in corners] for corners in (first, second))
-            if max(a) <= min(b) or max(b) <= min(a):
-                return False
-    return True
+    tilt = [float(value) for value in read_tilt(group)]
+    return [(element, turned(room, *tilt)) for element, room in shapes]
 
 
 def check_legible(panel):
@@ -290,24 +276,22 @@ def check_legible(panel):
     shapes = painted(panel)
     for letter, room in shapes:
         if letter.tag.endswith("text"):
-            for other, corners in shapes:
+            for other, cover in shapes:
                 if other.get("class") in ("balance", "pivot", "stretch"):
-                    assert not overlaps(room, corners), f"a {other.get('class')} mark is on the letter {letter.text}"
+                    assert not overlaps(room, cover), f"a {other.get('class')} mark is on the letter {letter.text}"
 
-    for order, (mark, corners) in enumerate(shapes):
+    for order, (mark, triangle) in enumerate(shapes):
         if mark.get("class") == "balance":
             # This is the quarter of its height that's nearest to the balance point.
-            (x, y), *_ = corners
-            tip = [(x + (corner_x - x) / 4, y + (corner_y - y) / 4) for corner_x, corner_y in corners]
+            (x, y), *_ = triangle.corners
+            tip = polygon((x + (corner_x - x) / 4, y + (corner_y - y) / 4) for corner_x, corner_y in triangle.corners)
             for other, cover in shapes[order + 1 :]:
                 assert not overlaps(tip, cover), f"a {other.get('class')} hides a balance point"
 
 
 def is_well_inside(letter, piece):
     """Returns whether a letter is clear of the line around its piece, which is 1.5 units thick."""
-    x, y, width, height = piece.outline
-    inner = (x + 1.5, y + 1.5, width - 3, height - 3)
-    return all(is_inside((*corner, 0, 0), inner) for corner in corners_of(letter))
+    return is_inside(room_of(letter), grown(piece.outline, -1.5))
 
 
 def check_names(sheet, lettered):
@@ -321,8 +305,8 @@ def check_names(sheet, lettered):
         x, y, size = (float(label.get(name)) for name in ("x", "y", "font-size"))
         width = 0.56 * size * len(label.text)
         left = x - width * {"start": 0, None: 0.5, "end": 1}[label.get("text-anchor")]
-        room = rectangle(left - 4, y - 0.73 * size - 4, width + 8, 0.94 * size + 8)
-        assert not any(overlaps(room, corners_of(name)) for name in names), f"a name crowds {label.text}"
+        room = grown(rectangle(left, y - 0.73 * size, width, 0.94 * size), 4)
+        assert not any(overlaps(room, room_of(name)) for name in names), f"a name crowds {label.text}"
 
 
 def check_table(key, named, cases):
@@ -345,7 +329,7 @@ def check_table(key, named, cases):
         lines[cells[number(line, "x"), above]].append(line)
 
     for name, piece in named.items():
-        assert row[name] < view_of(key)[3], "the table runs off the page"
+        assert row[name] < view_of(key).height, "the table runs off the page"
         assert [line.text for line in lines[cells[column["Edges"], row[name]]]] == ["%s to %s" % piece.edges]
         for heading, taken in headings.items():
             cell, point = lines[cells[column[heading], row[name]]], piece.balance_point(taken)
@@ -363,30 +347,31 @@ def width_of(text):
 def check_room(key):
     """Checks that no panel has room to spare above its picture, and that the table fits beneath them."""
     for picture in key.findall(".//{*}svg"):
-        (*_, width, height), (*_, view_width, view_height) = outline(picture), view_of(picture)
-        assert height < width * view_height / view_width + 1, "a panel is taller than its picture"
+        frame, view = outline(picture), view_of(picture)
+        assert frame.height < frame.width * view.height / view.width + 1, "a panel is taller than its picture"
 
     [table] = find(key, "working")
     size, lines = float(table.get("font-size")), []
     assert size >= 11
     for line in table.findall("{*}text"):
         x, baseline = float(line.get("x")), float(line.get("y"))
-        lines.append((x, baseline - 0.8 * size, (width_of(line.text) + 0.4) * size, 1.1 * size))
+        lines.append(rectangle(x, baseline - 0.8 * size, (width_of(line.text) + 0.4) * size, 1.1 * size))
 
-    top = max(y + height for _, y, _, height in (outline(panel.find("{*}rect")) for panel in find(key, "panel")))
-    *_, page_width, page_height = view_of(key)
-    assert all(is_inside(line, (20, top + 20, page_width - 40, page_height - top - 20)) for line in lines)
-    assert all(is_apart(a, b) for a, b in itertools.combinations(lines, 2)), "the table's cells run together"
+    page = view_of(key)
+    top = max(outline(panel.find("{*}rect")).bottom for panel in find(key, "panel")) + 20
+    under_panels = rectangle(20, top, page.width - 40, page.height - top)
+    assert all(is_inside(line, under_panels) for line in lines), "the table runs out of its room"
+    assert not any(overlaps(a, b) for a, b in itertools.combinations(lines, 2)), "the table's cells run together"
 
 
 def check_blank_table(sheet, key):
     """Checks that the sheet's table is the key's with only the names left in, and has room to write."""
     [blank], [filled] = find(sheet, "working"), find(key, "working")
     cells = [outline(cell) for cell in blank.findall("{*}rect")]
-    texts = [(text.text, (number(text, "x"), number(text, "y"), 0, 0)) for text in blank.findall("{*}text")]
+    texts = [(text.text, anchor(text)) for text in blank.findall("{*}text")]
     written = [
-        [[text for text, point in texts if is_inside(point, cell)] for cell in sorted(cells) if cell[1] == top]
-        for top in sorted({cell[1] for cell in cells})
+        [[text for text, at in texts if is_inside(at, cell)] for cell in sorted(cells) if cell.top == top]
+        for top in sorted({cell.top for cell in cells})
     ]
 
     in_order = sorted(filled.findall("{*}text"), key=lambda text: (number(text, "y"), number(text, "x")))
@@ -396,38 +381,25 @@ def check_blank_table(sheet, key):
     assert written[1:] == [[[name]] + [[]] * len(columns) for name in rows]
     assert len(texts) == len(columns) + len(rows)
 
-    mm_per_unit = Fraction(sheet.get("height").removesuffix("mm")) / view_of(sheet)[3]
+    mm_per_unit = float(sheet.get("height").removesuffix("mm")) / view_of(sheet).height
     for cell in cells:
-        assert cell[3] * mm_per_unit >= 6, "a row is too low to write in"
-        assert is_inside(cell, view_of(sheet)) and is_apart(cell, outline(sheet.find("{*}svg")))
-
-
-def is_inside(inner, outer):
-    (x, y, width, height), (outer_x, outer_y, outer_width, outer_height) = inner, outer
-    return outer_x <= x <= outer_x + outer_width - width and outer_y <= y <= outer_y + outer_height - height
-
-
-def is_apart(first, second):
-    return any(a[axis] + a[axis + 2] <= b[axis] for a, b in [(first, second), (second, first)] for axis in (0, 1))
-
-
-def view_of(svg):
-    return tuple(map(Fraction, svg.get("viewBox").split()))
+        assert cell.height * mm_per_unit >= 6, "a row is too low to write in"
+        assert is_inside(cell, view_of(sheet)) and not overlaps(cell, outline(sheet.find("{*}svg")))
 
 
 def check_page(page, title):
     """Checks that a page says which puzzle it is, and that its pictures are whole and clear of each other."""
     assert title in [text.text for text in page.findall("{*}text")]
     pictures = page.findall(".//{*}svg")
-    assert all(is_apart(outline(a), outline(b)) for a, b in itertools.combinations(pictures, 2))
+    assert not any(overlaps(outline(a), outline(b)) for a, b in itertools.combinations(pictures, 2))
     for picture in pictures:
         assert is_inside(outline(picture), view_of(page)), "a picture runs off the page"
         view, ruler = view_of(picture), [number(mark, "x") for mark in find(picture, "ruler")]
         for shape in find(picture, "box", "plank"):
-            x, _, width, _ = outline(shape)
-            assert is_inside(outline(shape), view) and x in ruler and x + width in ruler
+            box = outline(shape)
+            assert is_inside(box, view) and box.left in ruler and box.right in ruler
         for label in find(picture, "ruler", "choice"):
-            assert is_inside((number(label, "x"), number(label, "y"), 0, 0), view)
+            assert is_inside(anchor(label), view)
 
 
 def check_puzzle(level, sheet, key):
