@@ -1,7 +1,10 @@
 #!/usr/bin/env python3
 """Deals and marks class sets by hand, from single sheets, and checks that `class` agrees to the byte.
 
-It shares nothing with the program. The stacks are read from their pictures by solve_sheets.py.
+It shares nothing with the program: reader.py reads each stack from its picture, and solver.py weighs it.
+There are seven sets, including the largest, and four have an example. Each line of the marking list is
+checked. So is each page of both files, which has to be the single page with just a label added. What's
+around the pages may not change from one set to another.
 """
 import os
 import re
@@ -12,7 +15,8 @@ from pathlib import Path
 
 sys.dont_write_bytecode = True
 from program import run
-from solve_sheets import find, number, read_sheet
+from reader import read_sheet
+from svg import find, number
 
 
 @cache

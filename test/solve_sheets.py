@@ -10,115 +10,14 @@ import re
 import sys
 import xml.etree.ElementTree as xml
 from fractions import Fraction
-from functools import cache
 
 sys.dont_write_bytecode = True
 from geometry import circle, grown, is_inside, overlaps, point, polygon, rectangle, turned
 from program import run
+from reader import read_ruler, read_sheet
+from svg import anchor, find, number, outline, view_of
 
 CHOICES_AND_PLANKS = {"easy": (3, 1), "medium": (4, 2), "hard": (5, 3)}
-
-
-def find(root, *classes):
-    return [element for element in root.iter() if element.get("class") in classes]
-
-
-@cache
-def parse_number(text):
-    return Fraction(text)
-
-
-def number(element, name):
-    return parse_number(element.get(name))
-
-
-def outline(shape):
-    return rectangle(*(float(shape.get(name)) for name in ("x", "y", "width", "height")))
-
-
-def anchor(text):
-    return point(float(text.get("x")), float(text.get("y")))
-
-
-def view_of(svg):
-    return rectangle(*map(float, svg.get("viewBox").split()))
-
-
-def read_ruler(root):
-    """Returns a function from a picture's x to the position on its ruler."""
-    marks = {int(mark.text): number(mark, "x") for mark in find(root, "ruler")}
-    step = marks[1] - marks[0]
-    assert all(x == marks[0] + position * step for position, x in marks.items())
-    return lambda x: (Fraction(x) - marks[0]) / step
-
-
-class Piece:
-    def __init__(self, shape, labels, position_of):
-        x, width = number(shape, "x"), number(shape, "width")
-        self.kind, self.outline = shape.get("class"), outline(shape)
-        self.left, self.right = position_of(x), position_of(x + width)
-        self.center = (self.left + self.right) / 2
-        self.top = -number(shape, "y")
-        self.bottom = self.top - number(shape, "height")
-
-        def label(name):
-            [text] = [
-                label.text
-                for label in labels[name]
-                if x < number(label, "x") < x + width and self.bottom < -number(label, "y") < self.top
-            ]
-            return text
-
-        self.weight = int(label("weight").removesuffix(" kg"))
-        assert label("position") == f"at {self.center}"
-        self.above = []
-
-    def touches(self, other):
-        return (
-            self.left <= other.right
-            and other.left <= self.right
-            and self.bottom <= other.top
-            and other.bottom <= self.top
-        )
-
-    def load(self, taken):
-        return [self] + [p for upper in self.above if upper is not taken for p in upper.load(taken)]
-
-    def sums(self, taken):
-        load = self.load(taken)
-        return sum(p.weight * p.center for p in load), sum(p.weight for p in load)
-
-    def balance_point(self, taken):
-        return Fraction(*self.sums(taken))
-
-    def tips(self, taken):
-        point = self.balance_point(taken)
-        assert min(abs(point - edge) for edge in self.edges) >= Fraction(1, 10), "a toss-up"
-        return "left" if point < self.edges[0] else "right" if point > self.edges[1] else None
-
-
-def read_sheet(sheet):
-    """Returns the pieces, and the uncovered boxes by their letters."""
-    position_of = read_ruler(sheet)
-    labels = {name: find(sheet, name) for name in ("weight", "position")}
-    pieces = [Piece(shape, labels, position_of) for shape in find(sheet, "box", "plank")]
-    for piece in pieces:
-        touched = [p for p in pieces if p is not piece and p.touches(piece) and p.bottom != piece.top]
-        if piece.bottom == 0:
-            assert not touched
-            piece.edges = (piece.left, piece.right)
-            continue
-        [support] = touched
-        assert support.top == piece.bottom
-        piece.edges = (max(piece.left, support.left), min(piece.right, support.right))
-        support.above.append(piece)
-
-    uncovered = [p for p in pieces if p.kind == "box" and not p.above]
-    choices = {}
-    for tag in find(sheet, "choice"):
-        [choices[tag.text]] = [p for p in uncovered if p.center == position_of(number(tag, "x"))]
-    assert len(set(choices.values())) == len(uncovered)
-    return pieces, choices
 
 
 def check_choices(sheet, pieces, choices):
